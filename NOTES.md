@@ -1,0 +1,14 @@
+# Notes
+
+## Open questions
+- **What should a chip that leaps every fourth year report if its epoch is before 1 March 1900, or from 1 March 2100 on?** The spec says that its correction is zero before 1 March 2100 and one day from then. That's untrue of such a chip: one that counts from 1 January 1900 is already a day behind by that March. The package refuses these models, so that no report contradicts either the spec or the device.
+- **Are a model's counters independent?** The spec gives a model several widths but one epoch and one tick. Each width is taken to be a counter of its own, which starts at zero at the epoch and counts every tick. They aren't fields that carry into each other.
+- **Does "the correction is zero before 1 March 2100" leave out wraps?** It's taken to, since a counter that has wrapped is wrong on any calendar. The rule is applied to the calendar's part of the correction, and a report gives that part as well as the total.
+
+## Rules that must always hold
+1. Converting a counter to a date and back gives the same counter, for every value below the limit of its width.
+2. A wrap is reported exactly at the tick where a counter returns to zero, and nowhere else.
+3. For a chip that treats every fourth year as a leap year, the calendar's correction is zero before 1 March 2100, and one day from then until 1 March 2200.
+4. Applying the correction to what a device shows gives the true date and time.
+5. Reports are written only into the granted folder.
+6. Each model gets a report of its own, and no report is left half written.

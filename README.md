@@ -1,0 +1,2 @@
+# rollover
+Shows, ahead of time, what a metering device's clock will display when its counters wrap.
