@@ -1,0 +1,132 @@
+// Numbers the days of the true calendar, and of the simpler one that many clock chips use.
+//
+// std's dates end in 9999, which a 38-bit count of seconds outlasts, and they have no 29 February
+// 2100. So this module has dates of its own.
+
+must only panic explicitly
+
+// Which years a clock takes to be leap years. `gregorian` is the true calendar.
+pub type Calendar = gregorian | every_fourth_year
+
+// The ranges of Year and DayNumber are wide enough for the widest counter with the longest tick.
+pub type Year = i128 where 0 <= it <= 2_000_000_000_000_000_000_000
+pub type Month = Int where 1 <= it <= 12
+pub type Day = Int where 1 <= it <= 31
+
+// A count of days from 1 January of the true year 0. Both calendars give a date the same number
+// from March 1900 to February 2100.
+pub type DayNumber = i128 where 0 <= it <= 720_000_000_000_000_000_000_000
+
+// A date as a clock writes it. Whether there is such a day depends on the calendar.
+pub data Date { year: Year, month: Month, day: Day }
+
+pub Date is Ordered
+
+// The years 100 to 1900 include this many that are divisible by 4 and aren't leap years.
+const leap_days_skipped_by_1900 = 15
+
+pub fn Calendar.is_leap_year(self, year: Year) -> Bool {
+  match self {
+    :gregorian => year % 4 == 0 and (year % 100 != 0 or year % 400 == 0)
+    :every_fourth_year => year % 4 == 0
+  }
+}
+
+pub fn Calendar.has(self, date: Date) -> Bool {
+  date.day <= match date.month {
+    2 => if @is_leap_year(date.year) { 29 } else { 28 }
+    4 | 6 | 9 | 11 => 30
+    else => 31
+  }
+}
+
+pub fn Calendar.day_number(self, date: Date) -> i128 {
+  @new_years_day(date.year) + days_before_month(date.month, @is_leap_year(date.year)) + date.day - 1
+}
+
+pub fn Calendar.date_of(self, day_number: DayNumber) -> Date {
+  claim @has(result) and @day_number(result) == day_number
+
+  year = @year_of(day_number)
+  is_leap_year = @is_leap_year(year)
+  day_of_year = Int(day_number - @new_years_day(year))
+  month = month_of(day_of_year, is_leap_year)
+  Date { year, month, day: day_of_year - days_before_month(month, is_leap_year) + 1 }
+}
+
+fn Calendar.new_years_day(self, year: Year) -> i128 {
+  skipped_leap_days = match self {
+    :gregorian => (year + 99) / 100 - (year + 399) / 400
+    :every_fourth_year => leap_days_skipped_by_1900
+  }
+
+  365 * year + (year + 3) / 4 - skipped_leap_days
+}
+
+fn Calendar.year_of(self, day_number: DayNumber) -> Year {
+  claim 0 <= day_number - @new_years_day(result) < if @is_leap_year(result) { 366 } else { 365 }
+
+  // Dividing by the length of an average year is never more than a year out.
+  estimate: Year = match self {
+    :gregorian => day_number * 400 / 146_097
+    :every_fourth_year => (day_number + leap_days_skipped_by_1900) * 4 / 1461
+  }
+
+  if day_number < @new_years_day(estimate) { return estimate - 1 }
+  if day_number < @new_years_day(estimate + 1) { estimate } else { estimate + 1 }
+}
+
+fn month_of(day_of_year: Int, is_leap_year: Bool) -> Month {
+  require 0 <= day_of_year < 366
+
+  // No month has more than 31 days, so this is the right month or the one before it.
+  estimate = day_of_year / 31 + 1
+  is_short = estimate < 12 and days_before_month(estimate + 1, is_leap_year) <= day_of_year
+  if is_short { estimate + 1 } else { estimate }
+}
+
+fn days_before_month(month: Month, is_leap_year: Bool) -> Int {
+  days_before_common_month(month) + if is_leap_year and month > 2 { 1 } else { 0 }
+}
+
+table days_before_common_month(month: Month) -> Int {
+  1    => 0
+  2    => 31
+  3    => 59
+  4    => 90
+  5    => 120
+  6    => 151
+  7    => 181
+  8    => 212
+  9    => 243
+  10   => 273
+  11   => 304
+  else => 334
+}
+
+// The numbering is right: stepping through a calendar by its leap years and the lengths of its
+// months adds one each day.
+pub proof fn days_are_consecutive(calendar: Calendar, today: Date, tomorrow: Date) {
+  require calendar.has(today), is_day_after(calendar, today, tomorrow)
+  claim calendar.day_number(tomorrow) == calendar.day_number(today) + 1
+}
+
+spec fn is_day_after(calendar: Calendar, today: Date, tomorrow: Date) -> Bool {
+  Date { year, month, day } = today
+  is_leap = year % 4 == 0 and (calendar is :every_fourth_year or year % 100 != 0 or year % 400 == 0)
+  last_day = [31, if is_leap { 29 } else { 28 }, 31, 30, 31, 30, 31, 31, 30, 31, 30, 31][month - 1]
+  if day < last_day {
+    tomorrow.year == year and tomorrow.month == month and tomorrow.day == day + 1
+  } else if month < 12 {
+    tomorrow.year == year and tomorrow.month == month + 1 and tomorrow.day == 1
+  } else {
+    tomorrow.year == year + 1 and tomorrow.month == 1 and tomorrow.day == 1
+  }
+}
+
+// A later date has a higher number, so no two dates share one.
+pub proof fn numbers_follow_dates(calendar: Calendar, a: Date, b: Date) {
+  require calendar.has(a), calendar.has(b)
+  claim (a < b) == (calendar.day_number(a) < calendar.day_number(b))
+  claim (a == b) == (calendar.day_number(a) == calendar.day_number(b))
+}
