@@ -22,6 +22,12 @@ pub data Date { year: Year, month: Month, day: Day }
 
 pub Date is Ordered
 
+pub Date is Shown {
+  fn text(self) -> Text {
+    "{@year.text().pad_start(4, '0')}-{@month.zero_pad(2)}-{@day.zero_pad(2)}"
+  }
+}
+
 // The years 100 to 1900 include this many that are divisible by 4 and aren't leap years.
 const leap_days_skipped_by_1900 = 15
 
