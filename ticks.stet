@@ -1,0 +1,45 @@
+// Says when each tick of a device's clock comes.
+
+must only panic explicitly
+
+import ./instants { Instant, NearInstant, nanoseconds_per_second }
+
+// With these limits a tick is at least a nanosecond, so each has an instant of its own, and the
+// arithmetic fits in 128 bits.
+pub const max_tick_seconds = 100_000_000
+pub const max_tick_divisor = nanoseconds_per_second
+
+pub type TickSeconds = Int where 1 <= it <= max_tick_seconds
+pub type TickDivisor = Int where 1 <= it <= max_tick_divisor
+
+// The range holds any 64-bit count, and 10,000 years of the shortest tick.
+pub const max_tick: i128 = 400_000_000_000_000_000_000
+
+// A number of ticks since the epoch. Unlike a counter, it never wraps.
+pub type Tick = i128 where 0 <= it <= max_tick
+
+// Tick 0 comes at the epoch, and each lasts `seconds / divided_by` seconds.
+pub data Timebase { epoch: NearInstant, seconds: TickSeconds, divided_by: TickDivisor }
+
+// Each instant is worked out from the epoch and rounded down, so rounding never adds up.
+pub fn Timebase.instant_of(self, tick: Tick) -> Instant {
+  claim result >= @epoch + tick
+
+  @epoch + tick * @scaled_length() / @divided_by
+}
+
+// Returns the first tick that comes at or after an instant.
+pub fn Timebase.first_tick_from(self, instant: Instant) -> Tick {
+  proved require instant <= @instant_of(max_tick)
+  claim every tick: Tick { (tick >= result) == (@instant_of(tick) >= instant) }
+
+  if instant <= @epoch { return 0 }
+  ((instant - @epoch) * @divided_by - 1) / @scaled_length() + 1
+}
+
+// The length of `divided_by` ticks, in nanoseconds.
+fn Timebase.scaled_length(self) -> Int { @seconds * nanoseconds_per_second }
+
+pub proof fn later_ticks_come_later(timebase: Timebase, a: Tick, b: Tick) {
+  claim (a < b) == (timebase.instant_of(a) < timebase.instant_of(b))
+}
