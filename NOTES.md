@@ -12,3 +12,7 @@
 4. Applying the correction to what a device shows gives the true date and time.
 5. Reports are written only into the granted folder.
 6. Each model gets a report of its own, and no report is left half written.
+
+## Other rules
+- All times are UTC without leap seconds, and a device's oscillator is taken not to drift.
+- A tick's time is rounded down to a nanosecond, counting from the epoch each time.

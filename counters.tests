@@ -1,0 +1,37 @@
+import ./samples { midnight, unix_counter }
+
+test "the last values of Unix time show the well-known dates" {
+  expect "{unix_counter(31).shown_time(0x7fff_ffff)}" == "2038-01-19 03:14:07"
+  expect "{unix_counter(32).shown_time(0xffff_ffff)}" == "2106-02-07 06:28:15"
+  expect "{unix_counter(63).shown_time(0x7fff_ffff_ffff_ffff)}" == "292277026596-12-04 15:30:07"
+}
+
+test "a chip that leaps every fourth year shows 29 February on 1 March 2100" {
+  counter = unix_counter(32, :every_fourth_year)
+  expect counter.true_time(4_107_542_400) == midnight(2100, 3, 1)
+  expect counter.shown_time(4_107_542_400) == midnight(2100, 2, 29)
+  expect counter.count_for(midnight(2100, 2, 29)) == 4_107_542_400
+}
+
+test "a time between ticks is rounded down" {
+  expect unix_counter(32).count_for(DateTime { ..midnight(1970, 1, 2), nanosecond: 1 }) == 86_400
+}
+
+test "a time that the device can't show has no count" {
+  counter = unix_counter(32)
+  expect counter.count_for(each(midnight(1969, 12, 31), midnight(2106, 2, 8))) is none
+  expect counter.count_for(midnight(2100, 2, 29)) is none
+}
+
+test "the ends of every width convert to a date and back, with the longest and shortest ticks" {
+  (seconds, divided_by) = each((100_000_000, 1), (1, 1_000_000_000), (99_999_999, 999_999_937))
+  timebase = Timebase { epoch: unix_counter(1).timebase.epoch, seconds, divided_by }
+  for calendar in Calendar.all {
+    for width in 1..=max_width {
+      counter = Counter.new(width, calendar, timebase)
+      for count in [0, u64(counter.limit() - 1)] {
+        expect counter.count_for(counter.shown_time(count)) == count
+      }
+    }
+  }
+}

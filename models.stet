@@ -1,0 +1,67 @@
+// Describes a model of device, and checks the description.
+
+must only panic explicitly
+
+import time
+import ./calendar { Calendar }
+import ./counters { Counter, Width, max_width }
+import ./instants { start_of }
+import ./ticks { TickDivisor, TickSeconds, Timebase, max_tick_divisor, max_tick_seconds }
+
+pub data Model {
+  name: Text,
+  counter_widths: List<Int>,  // in bits, with one for each counter
+  epoch: time.Date,           // the day on which every counter held zero, in UTC
+  epoch_time: time.TimeOfDay = time.TimeOfDay { hour: 0, minute: 0, second: 0, ms: 0 },
+  tick: TickLength,
+  calendar: Calendar,
+}
+
+// A fraction of seconds, since a watch crystal's 1/32,768 isn't a whole number of any decimal unit
+// that a Duration has.
+pub data TickLength { seconds: Int, divided_by: Int = 1 }
+
+pub data InvalidModel { name: Text, flaw: Flaw }
+
+pub type Flaw = no_counters | width_out_of_range(Int) | tick_out_of_range | epoch_out_of_range
+
+pub InvalidModel is Shown {
+  fn text(self) -> Text {
+    reason = match @flaw {
+      :no_counters => "it has no counters"
+      :width_out_of_range(width) => "a counter's width has to be 1 to {max_width} bits, not {width}"
+      :tick_out_of_range => "its tick has to be 1 to {max_tick_seconds.with_commas()} seconds, "
+        + "divided by 1 to {max_tick_divisor.with_commas()}"
+      :epoch_out_of_range => "a chip that leaps every fourth year needs an epoch from "
+        + "{first_shared_day} to {last_shared_day}"
+    }
+
+    "can't rehearse the model \"{@name}\": {reason}"
+  }
+}
+
+// The two calendars agree from the first of these days to the last. A chip that leaps every fourth
+// year from any other epoch would need its first correction in some other year than 2100.
+const first_shared_day = time.Date { year: 1900, month: 3, day: 1 }
+const last_shared_day = time.Date { year: 2100, month: 2, day: 28 }
+
+// Returns the model's counters, in the order of their widths in the model.
+pub fn Model.counters(self) -> List<Counter> fails InvalidModel {
+  if @counter_widths.is_empty() { fail @invalid(:no_counters) }
+  if @calendar is :every_fourth_year and not (first_shared_day <= @epoch <= last_shared_day) {
+    fail @invalid(:epoch_out_of_range)
+  }
+
+  timebase = Timebase {
+    epoch: start_of(@epoch) + @epoch_time.ms_since_midnight() * 1_000_000,
+    seconds: TickSeconds.of(@tick.seconds) else fail @invalid(:tick_out_of_range),
+    divided_by: TickDivisor.of(@tick.divided_by) else fail @invalid(:tick_out_of_range),
+  }
+
+  @counter_widths.map(bits => {
+    width = Width.of(bits) else fail @invalid(:width_out_of_range(bits))
+    Counter.new(width, @calendar, timebase)
+  })
+}
+
+fn Model.invalid(self, flaw: Flaw) -> InvalidModel { InvalidModel { name: @name, flaw } }

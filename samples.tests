@@ -1,0 +1,28 @@
+// Models and dates that several modules' tests use.
+
+import time
+import ./calendar { Calendar, Date }
+import ./counters { Counter }
+import ./instants { DateTime }
+import ./models { Model, TickLength }
+
+pub fn day(text: Str) -> time.Date { time.Date.parse(text) else panic("that isn't a date") }
+
+pub fn midnight(year: u16, month: Int, day_of_month: Int) -> DateTime {
+  DateTime { date: Date { year, month, day: day_of_month } }
+}
+
+// Counts seconds from 1970.
+pub fn unix_model(width: Int, calendar: Calendar = :gregorian) -> Model {
+  Model {
+    name: "unix",
+    counter_widths: [width],
+    epoch: day("1970-01-01"),
+    tick: TickLength { seconds: 1 },
+    calendar,
+  }
+}
+
+pub fn unix_counter(width: Int, calendar: Calendar = :gregorian) -> Counter {
+  unix_model(width, calendar).counters()[0]
+}
