@@ -60,6 +60,11 @@ pub fn Calendar.date_of(self, day_number: DayNumber) -> Date {
   Date { year, month, day: day_of_year - days_before_month(month, is_leap_year) + 1 }
 }
 
+// How many days have to be added, on this calendar, to the date that it shows on a true date.
+pub fn Calendar.days_behind(self, true_date: Date) -> i128 {
+  @day_number(true_date) - Calendar.gregorian.day_number(true_date)
+}
+
 fn Calendar.new_years_day(self, year: Year) -> i128 {
   skipped_leap_days = match self {
     :gregorian => (year + 99) / 100 - (year + 399) / 400
@@ -129,6 +134,8 @@ spec fn is_day_after(calendar: Calendar, today: Date, tomorrow: Date) -> Bool {
     tomorrow.year == year + 1 and tomorrow.month == 1 and tomorrow.day == 1
   }
 }
+
+pub spec fn first_of_march(year: Year) -> Date { Date { year, month: 3, day: 1 } }
 
 // A later date has a higher number, so no two dates share one.
 pub proof fn numbers_follow_dates(calendar: Calendar, a: Date, b: Date) {

@@ -2,8 +2,8 @@
 
 must only panic explicitly
 
-import ./calendar { Calendar }
-import ./instants { DateTime, instant_of, time_at }
+import ./calendar { Calendar, first_of_march, numbers_follow_dates }
+import ./instants { DateTime, Instant, Offset, instant_of, nanoseconds_per_day, time_at }
 import ./ticks { Tick, Timebase, later_ticks_come_later, max_tick }
 
 pub const max_width = 64
@@ -14,10 +14,19 @@ pub type Width = Int where 1 <= it <= max_width
 pub type Counter {
   pub readonly width: Width,
   pub readonly calendar: Calendar,
-  internal timebase: Timebase,
+  internal readonly timebase: Timebase,
+}
+  claim starts_on_true_date(@calendar, @timebase)
+
+// Whether a calendar is right at the epoch, and stays so until 1 March 2100.
+internal spec fn starts_on_true_date(calendar: Calendar, timebase: Timebase) -> Bool {
+  epoch = time_at(:gregorian, timebase.epoch).date
+  calendar is :gregorian or first_of_march(1900) <= epoch < first_of_march(2100)
 }
 
 internal fn Counter.new(width: Width, calendar: Calendar, timebase: Timebase) -> Counter {
+  proved require starts_on_true_date(calendar, timebase)
+
   Counter { width, calendar, timebase }
 }
 
@@ -55,6 +64,36 @@ pub fn Counter.tick_at(self, true_time: DateTime) -> Tick? {
   latest_tick(@timebase, :gregorian, true_time)
 }
 
+// What a counter holds and shows at one tick, beside the truth.
+pub data Reading {
+  tick: Tick,
+  count: u64,
+  shown_time: DateTime,
+  true_time: DateTime,
+  // What to add to the shown time, counting days as the device does. See `Counter.correct`.
+  correction: Offset,
+  // The part of the correction that's due to the calendar. The rest is due to wraps.
+  calendar_days: i128,
+}
+
+pub fn Counter.reading(self, tick: Tick) -> Reading {
+  count = @count_at(tick)
+  true_time = @true_time(tick)
+  calendar_days = @calendar.days_behind(true_time.date)
+  lost_to_wraps = @timebase.instant_of(tick) - @timebase.instant_of(count)
+  correction = Offset { nanoseconds: lost_to_wraps + calendar_days * nanoseconds_per_day }
+  Reading { tick, count, shown_time: @shown_time(count), true_time, correction, calendar_days }
+}
+
+// Adds a correction to a shown time. Days are counted on the device's calendar, so one day after
+// 28 February 2100 may be the 29th. It's none if the shown time isn't in that calendar, or the sum
+// is out of range.
+pub fn Counter.correct(self, shown: DateTime, correction: Offset) -> DateTime? {
+  if not @calendar.has(shown.date) { return none }
+  sum = try instant_of(@calendar, shown).checked_add(correction.nanoseconds)
+  time_at(@calendar, try Instant.of(sum))
+}
+
 fn latest_tick(timebase: Timebase, calendar: Calendar, time: DateTime) -> Tick? {
   claim every tick: Tick {
     if calendar.has(time.date) and timebase.instant_of(tick) == instant_of(calendar, time) {
@@ -82,4 +121,31 @@ pub proof fn shown_time_converts_back(counter: Counter, count: u64) {
 
 pub proof fn true_time_converts_back(counter: Counter, tick: Tick) {
   claim counter.tick_at(counter.true_time(tick)) == some(tick)
+}
+
+pub proof fn correction_gives_true_time(counter: Counter, tick: Tick) {
+  spec reading = counter.reading(tick)
+  claim counter.correct(reading.shown_time, reading.correction) == some(counter.true_time(tick))
+
+  spec true_time = counter.true_time(tick)
+  spec sum = instant_of(counter.calendar, reading.shown_time) + reading.correction.nanoseconds
+  prove sum == instant_of(counter.calendar, true_time)
+  numbers_follow_dates(counter.calendar, time_at(counter.calendar, sum).date, true_time.date)
+}
+
+pub proof fn correction_starts_in_march_2100(counter: Counter, tick: Tick) {
+  spec date = counter.true_time(tick).date
+  spec days = counter.reading(tick).calendar_days
+  claim if counter.calendar is :gregorian or date < first_of_march(2100) { days == 0 }
+  claim if counter.calendar is :every_fourth_year {
+    (days == 1) == (first_of_march(2100) <= date < first_of_march(2200))
+  }
+}
+
+// Until its first wrap, a counter needs no correction but the calendar's.
+pub proof fn only_wraps_add_to_correction(counter: Counter, tick: Tick) {
+  require tick < 2.power(counter.width)
+
+  spec reading = counter.reading(tick)
+  claim reading.correction.nanoseconds == reading.calendar_days * 86_400_000_000_000
 }

@@ -35,3 +35,40 @@ test "the ends of every width convert to a date and back, with the longest and s
     }
   }
 }
+
+// Describes the first reading of a true day, on a chip that leaps every fourth year.
+fn chip_on(width: Int, year: u16, month: Int, day: Int) -> Text {
+  counter = unix_counter(width, :every_fourth_year)
+  reading = counter.reading(counter.tick_at(midnight(year, month, day)) else panic("no such tick"))
+  "{reading.shown_time.date} {reading.correction}"
+}
+
+test chip_on {
+  40, 2000, 3, 1  => "2000-03-01 0"
+  40, 2100, 2, 28 => "2100-02-28 0"
+  40, 2100, 3, 1  => "2100-02-29 +1d"
+  40, 2100, 3, 2  => "2100-03-01 +1d"
+  40, 2200, 2, 28 => "2200-02-27 +1d"
+  40, 2200, 3, 1  => "2200-02-28 +2d"
+  40, 2400, 3, 1  => "2400-02-27 +3d"
+  31, 2100, 2, 28 => "2032-02-09 +24855d 03:14:08"
+  31, 2100, 3, 1  => "2032-02-10 +24856d 03:14:08"
+}
+
+test "the correction starts on the very second that March 2100 does" {
+  counter = unix_counter(32, :every_fourth_year)
+  expect counter.reading(4_107_542_399).calendar_days == 0
+  expect counter.reading(4_107_542_400).calendar_days == 1
+}
+
+test "a corrected reading is the true time" (width: Width, calendar: Calendar, tick: Tick) {
+  counter = unix_counter(width, calendar)
+  reading = counter.reading(tick)
+  expect counter.correct(reading.shown_time, reading.correction) == reading.true_time
+}
+
+test "a correction can't lead out of the calendar" {
+  nanoseconds = each(i128.min_value(), i128.max_value())
+  expect unix_counter(32).correct(midnight(2000, 1, 1), Offset { nanoseconds }) is none
+  expect unix_counter(32).correct(midnight(2100, 2, 29), Offset { nanoseconds: 0 }) is none
+}

@@ -24,9 +24,11 @@ pub type Flaw = models.Flaw
 pub type Counter = counters.Counter
 pub type Width = counters.Width
 pub type Tick = ticks.Tick
+pub type Reading = counters.Reading
 
 // Dates and times, as a device or the true calendar gives them.
 pub type DateTime = instants.DateTime
+pub type Offset = instants.Offset
 pub type Date = calendar.Date
 pub type Year = calendar.Year
 pub type Month = calendar.Month
