@@ -17,3 +17,4 @@
 - All times are UTC without leap seconds, and a device's oscillator is taken not to drift.
 - A tick's time is rounded down to a nanosecond, counting from the epoch each time.
 - The calendar's correction keeps growing after 2200, by a day on each 1 March that follows a leap day that the true calendar skips.
+- The epoch isn't a wrap, since the counter hasn't returned to zero there. A span may begin or end before the epoch, and has no ticks until then.

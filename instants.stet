@@ -53,9 +53,10 @@ pub fn instant_of(calendar: Calendar, shown: DateTime) -> i128 {
 }
 
 pub fn start_of(day: time.Date) -> NearInstant {
-  date = Date { year: day.year, month: day.month, day: day.day }
-  Calendar.gregorian.day_number(date) * nanoseconds_per_day
+  Calendar.gregorian.day_number(date_from(day)) * nanoseconds_per_day
 }
+
+pub fn date_from(day: time.Date) -> Date { Date { year: day.year, month: day.month, day: day.day } }
 
 // Writes hours, minutes and seconds, and as many decimal places as it takes to be exact.
 fn clock_text(nanosecond: NanosecondOfDay) -> Text {

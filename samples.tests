@@ -5,8 +5,11 @@ import ./calendar { Calendar, Date }
 import ./counters { Counter }
 import ./instants { DateTime }
 import ./models { Model, TickLength }
+import ./spans { Span }
 
 pub fn day(text: Str) -> time.Date { time.Date.parse(text) else panic("that isn't a date") }
+
+pub fn span(first_day: Str, last_day: Str) -> Span { Span(day(first_day), day(last_day)) }
 
 pub fn midnight(year: u16, month: Int, day_of_month: Int) -> DateTime {
   DateTime { date: Date { year, month, day: day_of_month } }

@@ -1,0 +1,64 @@
+import time
+import ./models { Model, TickLength }
+import ./samples { day, span, unix_counter, unix_model }
+
+fn wrap_times(counter: Counter, days: Span) -> List<Text> {
+  Events(counter, days).filter_map(event => event.wrap.map(_ => "{event.reading.true_time}"))
+}
+
+test "a 31-bit count of seconds wraps in 2038, and jumps back to 1970" {
+  [event] = Events(unix_counter(31), span("2027-01-01", "2099-12-31")).list() else panic("one wrap")
+  expect event.reading.tick == 1 << 31 and event.reading.count == 0
+  expect "{event.reading.true_time}" == "2038-01-19 03:14:08"
+  expect "{event.reading.shown_time}" == "1970-01-01 00:00:00"
+  expect "{event.reading.correction}" == "+24855d 03:14:08"
+  expect event.wrap is some(wrap)
+    and "{wrap.shown_before}, {wrap.jump}" == "2038-01-19 03:14:07, -24855d 03:14:07"
+}
+
+fn gps_weeks() -> Counter {
+  tick = TickLength { seconds: 7 * 86_400 }
+  Model { ..unix_model(10), epoch: day("1980-01-06"), tick }.counters()[0]
+}
+
+test "the GPS week number wraps on its published dates, and the epoch isn't a wrap" {
+  expect wrap_times(gps_weeks(), span("1970-01-01", "2040-01-01"))
+    == ["1999-08-22 00:00:00", "2019-04-07 00:00:00", "2038-11-21 00:00:00"]
+}
+
+test "a wrap at midnight belongs to the day that it starts" {
+  expect wrap_times(gps_weeks(), span("2019-04-07", "2019-04-07")).size == 1
+  expect wrap_times(gps_weeks(), span("1999-08-23", "2019-04-06")).is_empty()
+}
+
+test "a span can't end before it starts" { expect Span(day("2030-01-02"), day("2030-01-01")) fails }
+
+test "wraps are counted without being stepped through" {
+  tick = TickLength { seconds: 1, divided_by: 1_000_000_000 }
+  counter = Model { ..unix_model(1), epoch: day("0000-01-01"), tick }.counters()[0]
+  expect Events(counter, span("0000-01-01", "9999-12-31")).wrap_count()
+    == 3_652_425 * i128(43_200_000_000_000) - 1
+}
+
+type SmallWidth = Int where 1 <= it <= 7
+type Hours = Int where 1 <= it <= 60
+type Days = Int where -20 <= it <= 60
+
+test "the wraps are those of a counter that's stepped one tick at a time" (
+  width: SmallWidth,
+  hours: Hours,
+  a: Days,
+  b: Days,
+) {
+  (first, last) = (min(a, b), max(a, b))
+  var expected = List<i128>(), count = 0
+  for tick in 1..=61 * 24 {
+    count = if count + 1 == 2.pow(width) { 0 } else { count + 1 }
+    if count == 0 and first <= tick * hours / 24 <= last { expected.push(tick) }
+  }
+
+  counter = Model { ..unix_model(width), tick: TickLength { seconds: hours * 3600 } }.counters()[0]
+  found = Events(counter, Span(time.Date.from_day_number(first), time.Date.from_day_number(last)))
+  expect found.wrap_count() == expected.size
+  expect found.filter_map(event => event.wrap.map(_ => i128(event.reading.tick))) == expected
+}
