@@ -9,7 +9,9 @@ must only panic explicitly
 pub type Calendar = gregorian | every_fourth_year
 
 // The ranges of Year and DayNumber are wide enough for the widest counter with the longest tick.
-pub type Year = i128 where 0 <= it <= 2_000_000_000_000_000_000_000
+const max_year: i128 = 2_000_000_000_000_000_000_000
+
+pub type Year = i128 where 0 <= it <= max_year
 pub type Month = Int where 1 <= it <= 12
 pub type Day = Int where 1 <= it <= 31
 
@@ -64,6 +66,33 @@ pub fn Calendar.date_of(self, day_number: DayNumber) -> Date {
 pub fn Calendar.days_behind(self, true_date: Date) -> i128 {
   @day_number(true_date) - Calendar.gregorian.day_number(true_date)
 }
+
+// Returns the next true date on which this calendar falls another day behind, if it ever does.
+pub fn Calendar.next_slip_after(self, true_date: Date) -> Date? {
+  require true_date.year <= max_year - 200, Calendar.gregorian.has(true_date)
+  claim (result is none) == (self is :gregorian)
+  claim if result is some(slip) {
+    Calendar.gregorian.has(slip)
+      and true_date < slip
+      and slip.year <= true_date.year + 200
+      and @days_behind(slip) == @days_behind(true_date) + 1
+  }
+
+  claim if result is some(slip) {
+    every date: Date {
+      if true_date <= date {
+        (@days_behind(date) == @days_behind(true_date)) == (date < slip)
+      }
+    }
+  }
+
+  if self is :gregorian { return none }
+  is_before_march_of_century = true_date.year % 100 == 0 and true_date.month < 3
+  century = true_date.year / 100 + if is_before_march_of_century { 0 } else { 1 }
+  first_of_march(100 * if century % 4 == 0 { century + 1 } else { century })
+}
+
+pub fn first_of_march(year: Year) -> Date { Date { year, month: 3, day: 1 } }
 
 fn Calendar.new_years_day(self, year: Year) -> i128 {
   skipped_leap_days = match self {
@@ -134,8 +163,6 @@ spec fn is_day_after(calendar: Calendar, today: Date, tomorrow: Date) -> Bool {
     tomorrow.year == year + 1 and tomorrow.month == 1 and tomorrow.day == 1
   }
 }
-
-pub spec fn first_of_march(year: Year) -> Date { Date { year, month: 3, day: 1 } }
 
 // A later date has a higher number, so no two dates share one.
 pub proof fn numbers_follow_dates(calendar: Calendar, a: Date, b: Date) {

@@ -1,14 +1,16 @@
-// Steps a counter through the wraps in a span.
+// Steps a counter through the ticks in a span at which its correction changes.
 
 must only panic explicitly
 
+import ./calendar { Date, numbers_follow_dates }
 import ./counters { Counter, Reading }
 import ./instants { DateTime, Offset, instant_of }
 import ./spans { Span }
-import ./ticks { Tick }
+import ./ticks { Tick, later_ticks_come_later, max_tick }
 
-// A tick at which the counter wraps.
-pub data Event { reading: Reading, wrap: Wrap? }
+// A tick at which the counter wraps, or its calendar slips, or both. A calendar slips when it falls
+// another day behind, by counting a leap day that the true one doesn't have.
+pub data Event { reading: Reading, wrap: Wrap?, is_slip: Bool }
 
 // What the display does when its counter returns to zero. It jumps from `shown_before`, which is
 // what it showed one tick earlier, back to the epoch.
@@ -38,25 +40,30 @@ pub Events is Iterator {
       event.reading == @counter.reading(event.reading.tick)
         and (old self).covers(event.reading.tick)
         and (event.wrap is not none) == returns_to_zero(@counter, event.reading.tick)
+        and event.is_slip == slips(@counter, event.reading.tick)
+        and (event.wrap is not none or event.is_slip)
     }
 
-    // It moves to just after the event, and passes over no wrap on the way.
+    // It moves to just after the event, and passes over no wrap or slip on the way.
     claim every tick: Tick {
       if result is some(event) and tick >= event.reading.tick {
         @covers(tick) == (tick > event.reading.tick and (old self).covers(tick))
       } else {
-        not @covers(tick) and not ((old self).covers(tick) and returns_to_zero(@counter, tick))
+        not @covers(tick)
+          and not ((old self).covers(tick)
+            and (returns_to_zero(@counter, tick) or slips(@counter, tick)))
       }
     }
 
-    tick = first_wrap_from(@counter, @next_tick)
+    slip = first_slip_from(@counter, @next_tick)
+    tick = min(first_wrap_from(@counter, @next_tick), slip else @end_tick)
     if tick >= @end_tick {
       @next_tick = @end_tick
       return none
     }
 
     @next_tick = tick + 1
-    Event { reading: @counter.reading(tick), wrap: wrap_at(@counter, tick) }
+    Event { reading: @counter.reading(tick), wrap: wrap_at(@counter, tick), is_slip: slip == tick }
   }
 }
 
@@ -78,6 +85,34 @@ fn first_wrap_from(counter: Counter, tick: Tick) -> i128 {
   if count == 0 { start } else { start + counter.limit() - count }
 }
 
+fn first_slip_from(counter: Counter, tick: Tick) -> Tick? {
+  claim if result is some(slip) { slip >= tick and slips(counter, slip) }
+  claim every other: Tick {
+    if other >= tick and slips(counter, other) { result is some(slip) and slip <= other }
+  }
+
+  previous = max(tick, 1) - 1
+  date = try counter.calendar.next_slip_after(counter.true_time(previous).date)
+  instant = instant_of(:gregorian, DateTime { date })
+  prove every later: Tick {
+    if later >= previous {
+      (counter.reading(later).calendar_days == counter.reading(previous).calendar_days)
+        == (counter.timebase.instant_of(later) < instant)
+    }
+  } by {
+    correction_holds_until_slip(counter, previous, later, date)
+  }
+
+  prove every a: Tick {
+    counter.timebase.instant_of(a) <= counter.timebase.instant_of(max_tick)
+  } by {
+    later_ticks_come_later(counter.timebase, a, max_tick)
+  }
+
+  if instant > counter.timebase.instant_of(max_tick) { return none }
+  counter.timebase.first_tick_from(instant)
+}
+
 fn wrap_at(counter: Counter, tick: Tick) -> Wrap? {
   claim (result is not none) == returns_to_zero(counter, tick)
 
@@ -92,4 +127,20 @@ pub spec fn Events.covers(self, tick: Tick) -> Bool { @next_tick <= tick < @end_
 
 pub spec fn returns_to_zero(counter: Counter, tick: Tick) -> Bool {
   tick > 0 and counter.count_at(tick - 1) != 0 and counter.count_at(tick) == 0
+}
+
+pub spec fn slips(counter: Counter, tick: Tick) -> Bool {
+  tick > 0 and counter.reading(tick - 1).calendar_days != counter.reading(tick).calendar_days
+}
+
+proof fn correction_holds_until_slip(counter: Counter, tick: Tick, later: Tick, slip: Date) {
+  require counter.calendar.next_slip_after(counter.true_time(tick).date) == some(slip)
+  claim if later >= tick {
+    (counter.reading(later).calendar_days == counter.reading(tick).calendar_days)
+      == (counter.timebase.instant_of(later) < instant_of(:gregorian, DateTime { date: slip }))
+  }
+
+  later_ticks_come_later(counter.timebase, later, tick)
+  numbers_follow_dates(:gregorian, counter.true_time(later).date, counter.true_time(tick).date)
+  numbers_follow_dates(:gregorian, counter.true_time(later).date, slip)
 }

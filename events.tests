@@ -62,3 +62,45 @@ test "the wraps are those of a counter that's stepped one tick at a time" (
   expect found.wrap_count() == expected.size
   expect found.filter_map(event => event.wrap.map(_ => i128(event.reading.tick))) == expected
 }
+
+fn timeline(counter: Counter, days: Span) -> List<Text> {
+  Events(counter, days).map(event => {
+    kinds = (if event.wrap is none { "" } else { " wrap" })
+      + if event.is_slip { " slip" } else { "" }
+    "{event.reading.true_time.date}{kinds} {event.reading.calendar_days}"
+  })
+}
+
+test "the calendar slips in three centuries of four, in order with the wraps" {
+  days = span("2027-01-01", "2500-03-01")
+  expect timeline(unix_counter(33, :every_fourth_year), days) == [
+    "2100-03-01 slip 1",
+    "2200-03-01 slip 2",
+    "2242-03-16 wrap 2",
+    "2300-03-01 slip 3",
+    "2500-03-01 slip 4",
+  ]
+
+  expect timeline(unix_counter(33), days) == ["2242-03-16 wrap 0"]
+}
+
+test "a slip belongs to the span that has its 1 March" {
+  counter = unix_counter(40, :every_fourth_year)
+  expect timeline(counter, span("2100-03-01", "2100-03-01")) == ["2100-03-01 slip 1"]
+  expect timeline(counter, span("2100-03-02", "2200-02-28")).is_empty()
+}
+
+// Counts whole days from 25 February 2100.
+fn late_chip(width: Int, days_per_tick: Int) -> Counter {
+  tick = TickLength { seconds: days_per_tick * 86_400 }
+  Model { ..unix_model(width, :every_fourth_year), epoch: day("2100-02-25"), tick }.counters()[0]
+}
+
+test "a wrap and a slip on the same tick are one event" {
+  expect timeline(late_chip(2, 1), span("2100-01-01", "2100-03-05"))
+    == ["2100-03-01 wrap slip 1", "2100-03-05 wrap 1"]
+}
+
+test "a long tick slips at its first tick in March" {
+  expect timeline(late_chip(16, 7), span("2100-01-01", "2100-12-31")) == ["2100-03-04 slip 1"]
+}
