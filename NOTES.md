@@ -19,3 +19,5 @@
 - The calendar's correction keeps growing after 2200, by a day on each 1 March that follows a leap day that the true calendar skips.
 - The epoch isn't a wrap, since the counter hasn't returned to zero there. A span may begin or end before the epoch, and has no ticks until then.
 - A counter's correction changes at a tick. So with a long tick, the extra day is due from its first tick on or after 1 March.
+- With a tick that isn't a whole number of nanoseconds, a row's correction can be a nanosecond out at the ticks after it. `Counter.reading` is exact at every tick.
+- A table in a report repeats its headings after every 1,000 rows.

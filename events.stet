@@ -67,6 +67,11 @@ pub Events is Iterator {
   }
 }
 
+// Returns the reading at the first tick that's still to come, whether or not it's an event.
+pub fn Events.first_reading(self) -> Reading? {
+  if @next_tick < @end_tick { @counter.reading(@next_tick) } else { none }
+}
+
 // Returns how many wraps are still to come, without stepping through them.
 pub fn Events.wrap_count(self) -> i128 {
   first = first_wrap_from(@counter, @next_tick)
