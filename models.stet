@@ -23,11 +23,17 @@ pub data TickLength { seconds: Int, divided_by: Int = 1 }
 
 pub data InvalidModel { name: Text, flaw: Flaw }
 
-pub type Flaw = no_counters | width_out_of_range(Int) | tick_out_of_range | epoch_out_of_range
+pub type Flaw =
+  | blank_name
+  | no_counters
+  | width_out_of_range(Int)
+  | tick_out_of_range
+  | epoch_out_of_range
 
 pub InvalidModel is Shown {
   fn text(self) -> Text {
     reason = match @flaw {
+      :blank_name => "its name is blank"
       :no_counters => "it has no counters"
       :width_out_of_range(width) => "a counter's width has to be 1 to {max_width} bits, not {width}"
       :tick_out_of_range => "its tick has to be 1 to {max_tick_seconds.with_commas()} seconds, "
@@ -47,6 +53,7 @@ const last_shared_day = time.Date { year: 2100, month: 2, day: 28 }
 
 // Returns the model's counters, in the order of their widths in the model.
 pub fn Model.counters(self) -> List<Counter> fails InvalidModel {
+  if @name.is_blank() { fail @invalid(:blank_name) }
   if @counter_widths.is_empty() { fail @invalid(:no_counters) }
   if @calendar is :every_fourth_year and not (first_shared_day <= @epoch <= last_shared_day) {
     fail @invalid(:epoch_out_of_range)

@@ -7,6 +7,13 @@ test "each width becomes a counter that starts at the model's epoch" {
   expect counters.all(counter => "{counter.shown_time(1)}" == "1970-01-01 12:00:01")
 }
 
+test "a model needs a name for its report" {
+  expect Model { ..unix_model(8), name: each("", " ") }.counters() fails InvalidModel {
+    flaw: :blank_name,
+    ..,
+  }
+}
+
 test "a model needs counters of 1 to 64 bits" {
   expect Model { ..unix_model(8), counter_widths: [] }.counters() fails InvalidModel {
     flaw: :no_counters,

@@ -5,13 +5,45 @@ pub module
 must be proved
 must only panic explicitly
 
+import grants
+import io
 import ./calendar
 import ./counters
 import ./events
+import ./file_names
 import ./instants
 import ./models
+import ./reports
 import ./spans
 import ./ticks
+
+// The package touches no file except by saving a report through the handle that it's granted.
+claim never uses files except [grants.Writable.save_with]
+
+// Writes one report for each model into the folder, which has to exist, and returns the files'
+// names in the order of the models. A report replaces any file of the same name.
+//
+// Every model is checked before anything is written. If a save fails, the earlier models have their
+// new reports, and no file is half written.
+//
+// A report has a row for every wrap, and a narrow, fast counter can have billions. To bound a
+// report, limit the folder with `with_max_file_size`, or look at `Events.wrap_count` first.
+pub fn write_reports(folder: grants.Writable, fleet: [Model], span: Span) -> List<Text>
+    fails InvalidModel | NameClash | io.Error uses files {
+  claim before grants.Writable.save_with(_, name, _) { not name.bytes.has('/') }
+  claim if succeeds { grants.Writable.save_with.calls.size == fleet.size }
+
+  counters_by_model = fleet.map(model => model.counters())
+  names = file_names.for_fleet(fleet)
+  for index, model in fleet {
+    folder.save_with(
+      names[index],
+      add => reports.render(model, counters_by_model[index], span, add),
+    )
+  }
+
+  names
+}
 
 // What a caller describes.
 pub type Model = models.Model
@@ -23,6 +55,7 @@ pub type Span = spans.Span
 pub type InvalidModel = models.InvalidModel
 pub type Flaw = models.Flaw
 pub type BackwardSpan = spans.BackwardSpan
+pub type NameClash = file_names.NameClash
 
 // What `Model.counters` gives, for a caller that wants the numbers behind a report.
 pub type Counter = counters.Counter

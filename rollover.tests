@@ -1,0 +1,77 @@
+import sim
+import system { FakeDisk }
+import ./samples { span, unix_model }
+
+with Fs, Disk, FileInfo, FileControl = FakeDisk.new()
+
+fn named(name: Str, width: Int = 31) -> Model { Model { ..unix_model(width), name } }
+
+fn century() -> Span { span("2027-01-01", "2126-12-31") }
+
+fn saved(name: Str) -> Text { (Fs.files.get(name) else panic("no such file")).utf8_lossy() }
+
+test "each model gets its own report, which replaces an older one" {
+  Fs.files["b.txt"] = copy "old".bytes
+  Fs.files["notes.txt"] = copy "kept".bytes
+  names = write_reports(grants.fake_folder(), [named("b", 31), named("a", 32)], century())
+  expect names == ["b.txt", "a.txt"]
+  expect Fs.files.keys().sorted() == ["a.txt", "b.txt", "notes.txt"]
+  expect saved("b.txt").starts_with("Rollover")
+    and saved("b.txt").contains("31-bit counter: 2 wraps")
+  expect saved("a.txt").contains("32-bit counter: 1 wrap") and saved("notes.txt") == "kept"
+}
+
+test "an empty fleet has no reports" {
+  expect write_reports(grants.fake_folder(), [], century()).is_empty() and Fs.files.is_empty()
+}
+
+test "a name that looks like a path stays in the folder" {
+  name = each("../up", "/etc/passwd", "sub/down", "..", ".", "a\0b")
+  names = write_reports(grants.fake_folder(), [named(name)], century())
+  expect Fs.files.keys() == names and not names[0].has('/')
+}
+
+test "nothing is written if any model is invalid" {
+  expect write_reports(
+    grants.fake_folder(),
+    [named("good"), named("bad", 65)],
+    century(),
+  ) fails InvalidModel { name: "bad", .. }
+  expect Fs.files.is_empty()
+}
+
+test "nothing is written if two reports would share a file" {
+  fleet = [named("é_1"), named("other"), named(each("é_1", "É_1", "é/1", "e\u{301}_1"))]
+  expect write_reports(grants.fake_folder(), fleet, century()) fails NameClash { first: "é_1", .. }
+  expect Fs.files.is_empty()
+}
+
+test "the folder's size limit stops an endless report, and leaves the old one" {
+  Fs.files["fast.txt"] = copy "old".bytes
+  folder = grants.fake_folder().with_max_file_size(200_000)
+  expect write_reports(folder, [named("slow"), named("fast", 1)], century()) fails io.Error {
+    reason: :too_large,
+    ..,
+  }
+
+  expect Fs.files.keys().sorted() == ["fast.txt", "slow.txt"] and saved("fast.txt") == "old"
+}
+
+test "a report is whole or missing, whatever goes wrong with the disk" {
+  fleet = [named("a", 30), named("b", 32)]
+  var whole = Map<Text, List<u8>>()
+  for name in write_reports(grants.fake_folder(), fleet, century()) {
+    whole[name] = Fs.files[name]
+    grants.fake_folder().remove(name)
+  }
+
+  simulate(() => sim.with_crashes(() => {
+    names = write_reports(grants.fake_folder(), fleet, century()) catch _ { return }
+    expect names.all(name => Fs.files.has(name))
+  }))
+
+  Disk.restart(Sim.below(9))
+  for name, contents in whole {
+    if Fs.files.get(name) is some(found) { expect found == contents }
+  }
+}
