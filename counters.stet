@@ -37,7 +37,11 @@ pub fn Counter.limit(self) -> i128 {
   2 * i128(u64(1) << (@width - 1))
 }
 
-pub fn Counter.count_at(self, tick: Tick) -> u64 { u64(tick % @limit()) }
+pub fn Counter.count_at(self, tick: Tick) -> u64 {
+  claim result == tick % 2.power(@width)
+
+  u64(tick % @limit())
+}
 
 // Returns what the device displays while the counter holds `count`.
 pub fn Counter.shown_time(self, count: u64) -> DateTime {

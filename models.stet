@@ -3,9 +3,9 @@
 must only panic explicitly
 
 import time
-import ./calendar { Calendar }
+import ./calendar { Calendar, first_of_march }
 import ./counters { Counter, Width, max_width }
-import ./instants { start_of }
+import ./instants { date_from, start_of }
 import ./ticks { TickDivisor, TickSeconds, Timebase, max_tick_divisor, max_tick_seconds }
 
 pub data Model {
@@ -53,6 +53,17 @@ const last_shared_day = time.Date { year: 2100, month: 2, day: 28 }
 
 // Returns the model's counters, in the order of their widths in the model.
 pub fn Model.counters(self) -> List<Counter> fails InvalidModel {
+  claim succeeds == @is_within_limits()
+  claim if succeeds {
+    result.size == @counter_widths.size and every i, counter in result {
+      counter.width == @counter_widths[i]
+        and counter.calendar == @calendar
+        and counter.timebase.seconds == @tick.seconds
+        and counter.timebase.divided_by == @tick.divided_by
+        and counter.timebase.epoch == start_of(@epoch) + @epoch_time.ms_since_midnight() * 1_000_000
+    }
+  }
+
   if @name.is_blank() { fail @invalid(:blank_name) }
   if @counter_widths.is_empty() { fail @invalid(:no_counters) }
   if @calendar is :every_fourth_year and not (first_shared_day <= @epoch <= last_shared_day) {
@@ -72,3 +83,14 @@ pub fn Model.counters(self) -> List<Counter> fails InvalidModel {
 }
 
 fn Model.invalid(self, flaw: Flaw) -> InvalidModel { InvalidModel { name: @name, flaw } }
+
+// The limits that README.md gives.
+pub spec fn Model.is_within_limits(self) -> Bool {
+  not @name.is_blank()
+    and @counter_widths.size > 0
+    and (every width in @counter_widths { 1 <= width <= 64 })
+    and 1 <= @tick.seconds <= 100_000_000
+    and 1 <= @tick.divided_by <= 1_000_000_000
+    and (@calendar is :gregorian
+      or first_of_march(1900) <= date_from(@epoch) < first_of_march(2100))
+}
