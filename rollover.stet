@@ -17,9 +17,6 @@ import ./reports
 import ./spans
 import ./ticks
 
-// The package touches no file except by saving a report through the handle that it's granted.
-claim never uses files except [grants.Writable.save_with]
-
 // Writes one report for each model into the folder, which has to exist, and returns the files'
 // names in the order of the models. A report replaces any file of the same name.
 //
@@ -30,6 +27,7 @@ claim never uses files except [grants.Writable.save_with]
 // report, limit the folder with `with_max_file_size`, or look at `Events.wrap_count` first.
 pub fn write_reports(folder: grants.Writable, fleet: [Model], span: Span) -> List<Text>
     fails InvalidModel | NameClash | io.Error uses files {
+  claim never uses files except [grants.Writable.save_with]
   claim before grants.Writable.save_with(_, name, _) { not name.bytes.has('/') }
   claim if succeeds { grants.Writable.save_with.calls.size == fleet.size }
 
