@@ -66,7 +66,7 @@ A narrow, fast counter can wrap billions of times, and every wrap gets a row. Th
 
 ## What's proved
 - Converting a counter to a date and back gives the same counter, for every value below the limit of its width. The same goes for a tick and its true date.
-- Stepping through a span finds a wrap at each tick on the span's days where the counter returns to zero, once and in order, and nowhere else. It also stops at each tick where the calendar's correction changes.
+- Stepping through a span finds a wrap at each tick on the span's days where the counter returns to zero, once and in order, and nowhere else. It also finds each tick where the calendar's correction changes, and it always comes to an end.
 - For a chip that leaps every fourth year, the calendar's correction is zero before 1 March 2100, and one day exactly from then until 1 March 2200. On the true calendar it's always zero.
 - Adding the correction for a tick to the time that's shown gives the true time.
 - Both calendars count their days one after another, by their leap years and the lengths of their months.

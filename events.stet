@@ -128,6 +128,8 @@ fn wrap_at(counter: Counter, tick: Tick) -> Wrap? {
   Wrap { shown_before, jump: Offset { nanoseconds: after - before } }
 }
 
+pub spec fn Events.ticks_left(self) -> Int { max(@end_tick - @next_tick, 0) }
+
 pub spec fn Events.covers(self, tick: Tick) -> Bool { @next_tick <= tick < @end_tick }
 
 pub spec fn returns_to_zero(counter: Counter, tick: Tick) -> Bool {

@@ -10,6 +10,7 @@ import ./ticks { Tick }
 // Stepping through a span's events finds each wrap on the span's days once, in order, and finds no
 // others.
 pub fn wrap_ticks(counter: Counter, span: Span) -> List<Tick> {
+  claim terminates
   claim every tick: Tick {
     result.has(tick) == (is_in_span(counter, span, tick) and returns_to_zero(counter, tick))
   }
@@ -19,6 +20,7 @@ pub fn wrap_ticks(counter: Counter, span: Span) -> List<Tick> {
   var found = List<Tick>(), events = Events(counter, span)
   spec all = events
   loop {
+    decreases events.ticks_left()
     invariant events.counter == counter
     invariant every tick: Tick {
       if events.covers(tick) { all.covers(tick) }
