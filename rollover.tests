@@ -1,5 +1,6 @@
 import sim
 import system { FakeDisk }
+import tasks
 import ./samples { span, unix_model }
 
 with Fs, Disk, FileInfo, FileControl = FakeDisk.new()
@@ -74,4 +75,22 @@ test "a report is whole or missing, whatever goes wrong with the disk" {
   for name, contents in whole {
     if Fs.files.get(name) is some(found) { expect found == contents }
   }
+}
+
+test "rehearsals that share a folder at the same time leave one whole report" {
+  widths = [30, 31, 32]
+  whole = widths.map(width => {
+    _ = write_reports(grants.fake_folder(), [named("a", width)], century())
+    saved("a.txt")
+  })
+
+  grants.fake_folder().remove("a.txt")
+  simulate(only: [], () => {
+    _ = tasks.map(
+      widths,
+      width => write_reports(grants.fake_folder(), [named("a", width)], century()),
+    )
+  })
+
+  expect Fs.files.keys() == ["a.txt"] and whole.has(saved("a.txt"))
 }
