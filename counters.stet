@@ -105,6 +105,7 @@ fn latest_tick(timebase: Timebase, calendar: Calendar, time: DateTime) -> Tick? 
     }
   }
 
+  // No two ticks share an instant, so the tick that's found is the only one that fits.
   prove every a: Tick {
     every b: Tick { (a < b) == (timebase.instant_of(a) < timebase.instant_of(b)) }
   } by {

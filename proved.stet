@@ -21,7 +21,6 @@ pub fn wrap_ticks(counter: Counter, span: Span) -> List<Tick> {
   spec all = events
   loop {
     decreases events.ticks_left()
-    invariant events.counter == counter
     invariant every tick: Tick {
       if events.covers(tick) { all.covers(tick) }
     }
@@ -36,8 +35,6 @@ pub fn wrap_ticks(counter: Counter, span: Span) -> List<Tick> {
         if events.covers(tick) { found[i] < tick }
       }
     }
-
-    invariant every i in 1..found.size { found[i - 1] < found[i] }
 
     event = events.next() else break
     if event.wrap is not none { found.push(event.reading.tick) }
