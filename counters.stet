@@ -46,6 +46,7 @@ pub fn Counter.count_at(self, tick: Tick) -> u64 {
 // Returns what the device displays while the counter holds `count`.
 pub fn Counter.shown_time(self, count: u64) -> DateTime {
   require count < @limit()
+  claim @calendar.has(result.date) and instant_of(@calendar, result) == @timebase.instant_of(count)
 
   time_at(@calendar, @timebase.instant_of(count))
 }
@@ -53,18 +54,35 @@ pub fn Counter.shown_time(self, count: u64) -> DateTime {
 // Returns the value to which the device would set the counter for a time, which is rounded down to
 // a tick. It's none if the time is outside the counter's range, or isn't in the device's calendar.
 pub fn Counter.count_for(self, shown: DateTime) -> u64? {
+  // The counter is never set to a value that it can't hold.
+  claim if result is some(count) { count < 2.power(@width) }
+
+  spec instant = instant_of(@calendar, shown)
+  claim (result is not none)
+    == (@calendar.has(shown.date) and @timebase.epoch <= instant < @timebase.instant_of(@limit()))
+  claim if result is some(count) { is_latest_tick(@timebase, count, instant) }
+
   tick = try latest_tick(@timebase, @calendar, shown)
   if tick < @limit() { u64(tick) } else { none }
 }
 
 // Returns the true time at which a tick comes.
 pub fn Counter.true_time(self, tick: Tick) -> DateTime {
+  claim Calendar.gregorian.has(result.date)
+    and instant_of(:gregorian, result) == @timebase.instant_of(tick)
+
   time_at(:gregorian, @timebase.instant_of(tick))
 }
 
 // Returns the latest tick that has come by a true time. It's none if the time is before the epoch,
 // is after the last Tick, or isn't in the true calendar.
 pub fn Counter.tick_at(self, true_time: DateTime) -> Tick? {
+  spec instant = instant_of(:gregorian, true_time)
+  claim (result is not none)
+    == (Calendar.gregorian.has(true_time.date)
+      and @timebase.epoch <= instant <= @timebase.instant_of(max_tick))
+  claim if result is some(tick) { is_latest_tick(@timebase, tick, instant) }
+
   latest_tick(@timebase, :gregorian, true_time)
 }
 
@@ -81,6 +99,9 @@ pub data Reading {
 }
 
 pub fn Counter.reading(self, tick: Tick) -> Reading {
+  claim result.tick == tick and result.count == tick % 2.power(@width)
+  claim result.shown_time == @shown_time(result.count) and result.true_time == @true_time(tick)
+
   count = @count_at(tick)
   true_time = @true_time(tick)
   calendar_days = @calendar.days_behind(true_time.date)
@@ -99,6 +120,10 @@ pub fn Counter.correct(self, shown: DateTime, correction: Offset) -> DateTime? {
 }
 
 fn latest_tick(timebase: Timebase, calendar: Calendar, time: DateTime) -> Tick? {
+  claim (result is not none)
+    == (calendar.has(time.date)
+      and timebase.epoch <= instant_of(calendar, time) <= timebase.instant_of(max_tick))
+  claim if result is some(tick) { is_latest_tick(timebase, tick, instant_of(calendar, time)) }
   claim every tick: Tick {
     if calendar.has(time.date) and timebase.instant_of(tick) == instant_of(calendar, time) {
       result == some(tick)
@@ -117,6 +142,11 @@ fn latest_tick(timebase: Timebase, calendar: Calendar, time: DateTime) -> Tick? 
   if instant < timebase.epoch or instant > timebase.instant_of(max_tick) { return none }
   next = timebase.first_tick_from(instant)
   if timebase.instant_of(next) == instant { next } else { next - 1 }
+}
+
+// Whether the ticks that have come by an instant are exactly those up to `latest`.
+pub spec fn is_latest_tick(timebase: Timebase, latest: Int, instant: Int) -> Bool {
+  every tick: Tick { (tick <= latest) == (timebase.instant_of(tick) <= instant) }
 }
 
 pub proof fn shown_time_converts_back(counter: Counter, count: u64) {
@@ -145,6 +175,20 @@ pub proof fn correction_starts_in_march_2100(counter: Counter, tick: Tick) {
   claim if counter.calendar is :every_fourth_year {
     (days == 1) == (first_of_march(2100) <= date < first_of_march(2200))
   }
+}
+
+// Until its first wrap or 1 March 2100, a device shows the true time.
+pub proof fn device_starts_out_right(counter: Counter, count: u64) {
+  require count < 2.power(counter.width)
+  require counter.calendar is :gregorian or counter.true_time(count).date < first_of_march(2100)
+  claim counter.shown_time(count) == counter.true_time(count)
+
+  correction_starts_in_march_2100(counter, count)
+  numbers_follow_dates(
+    counter.calendar,
+    counter.shown_time(count).date,
+    counter.true_time(count).date,
+  )
 }
 
 // Until its first wrap, a counter needs no correction but the calendar's.

@@ -23,6 +23,13 @@ test "a time that the device can't show has no count" {
   expect counter.count_for(midnight(2100, 2, 29)) is none
 }
 
+test "a counter's range ends where it wraps" {
+  counter = unix_counter(32)
+  wrap = counter.true_time(1 << 32)
+  expect "{wrap}" == "2106-02-07 06:28:16" and counter.count_for(wrap) is none
+  expect counter.count_for(DateTime { ..wrap, nanosecond: wrap.nanosecond - 1 }) == 0xffff_ffff
+}
+
 test "the ends of every width convert to a date and back, with the longest and shortest ticks" {
   (seconds, divided_by) = each((100_000_000, 1), (1, 1_000_000_000), (99_999_999, 999_999_937))
   timebase = Timebase { epoch: unix_counter(1).timebase.epoch, seconds, divided_by }

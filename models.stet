@@ -3,7 +3,7 @@
 must only panic explicitly
 
 import time
-import ./calendar { Calendar, first_of_march }
+import ./calendar { Calendar, first_of_march, numbers_follow_dates }
 import ./counters { Counter, Width, max_width }
 import ./instants { date_from, start_of }
 import ./ticks { TickDivisor, TickSeconds, Timebase, max_tick_divisor, max_tick_seconds }
@@ -93,4 +93,17 @@ pub spec fn Model.is_within_limits(self) -> Bool {
     and 1 <= @tick.divided_by <= 1_000_000_000
     and (@calendar is :gregorian
       or first_of_march(1900) <= date_from(@epoch) < first_of_march(2100))
+}
+
+// The epoch that the caller wrote is the date and time of tick 0.
+pub proof fn counters_start_at_epoch(model: Model, index: Size) {
+  require model.counters() returns counters and index < counters.size
+
+  spec start = model.counters()[index].true_time(0)
+  claim start.date.year == model.epoch.year
+    and start.date.month == model.epoch.month
+    and start.date.day == model.epoch.day
+    and start.nanosecond == model.epoch_time.ms_since_midnight() * 1_000_000
+
+  numbers_follow_dates(:gregorian, start.date, date_from(model.epoch))
 }

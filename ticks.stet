@@ -25,6 +25,9 @@ pub data Timebase { epoch: NearInstant, seconds: TickSeconds, divided_by: TickDi
 pub fn Timebase.instant_of(self, tick: Tick) -> Instant {
   claim result >= @epoch + tick
 
+  // It's no later than the exact time, and less than a nanosecond earlier.
+  claim 0 <= tick * @seconds * 1_000_000_000 - (result - @epoch) * @divided_by < @divided_by
+
   @epoch + tick * @scaled_length() / @divided_by
 }
 
