@@ -44,6 +44,10 @@ pub Events is Iterator {
         and (event.wrap is not none or event.is_slip)
     }
 
+    claim if result is some(event) and event.wrap is some(wrap) { is_wrap_of(@counter, wrap) }
+    claim (old self).wrap_count()
+      == @wrap_count() + if result is some(event) and event.wrap is not none { 1 } else { 0 }
+
     // It moves to just after the event, and passes over no wrap or slip on the way.
     claim every tick: Tick {
       if result is some(event) and tick >= event.reading.tick {
@@ -57,6 +61,7 @@ pub Events is Iterator {
 
     slip = first_slip_from(@counter, @next_tick)
     tick = min(first_wrap_from(@counter, @next_tick), slip else @end_tick)
+    proof count_up_to_wrap(@counter, @next_tick, min(tick, @end_tick))
     if tick >= @end_tick {
       @next_tick = @end_tick
       return none
@@ -69,11 +74,22 @@ pub Events is Iterator {
 
 // Returns the reading at the first tick that's still to come, whether or not it's an event.
 pub fn Events.first_reading(self) -> Reading? {
+  claim if result is some(first) {
+    @covers(first.tick) and first == @counter.reading(first.tick)
+  }
+
+  claim every tick: Tick {
+    if @covers(tick) { result is some(first) and first.tick <= tick }
+  }
+
   if @next_tick < @end_tick { @counter.reading(@next_tick) } else { none }
 }
 
 // Returns how many wraps are still to come, without stepping through them.
 pub fn Events.wrap_count(self) -> i128 {
+  claim result
+    == wraps_before(@counter, max(@end_tick, @next_tick)) - wraps_before(@counter, @next_tick)
+
   first = first_wrap_from(@counter, @next_tick)
   if first >= @end_tick { 0 } else { (@end_tick - 1 - first) / @counter.limit() + 1 }
 }
@@ -120,6 +136,7 @@ fn first_slip_from(counter: Counter, tick: Tick) -> Tick? {
 
 fn wrap_at(counter: Counter, tick: Tick) -> Wrap? {
   claim (result is not none) == returns_to_zero(counter, tick)
+  claim if result is some(wrap) { is_wrap_of(counter, wrap) }
 
   if tick == 0 or counter.count_at(tick) != 0 { return none }
   shown_before = counter.shown_time(counter.count_at(tick - 1))
@@ -136,6 +153,15 @@ pub spec fn returns_to_zero(counter: Counter, tick: Tick) -> Bool {
   tick > 0 and counter.count_at(tick - 1) != 0 and counter.count_at(tick) == 0
 }
 
+// Whether the display jumps from the counter's highest value back to the epoch.
+pub spec fn is_wrap_of(counter: Counter, wrap: Wrap) -> Bool {
+  highest = counter.limit() - 1
+  wrap.shown_before == counter.shown_time(u64(highest))
+    and wrap.jump.nanoseconds == counter.timebase.epoch - counter.timebase.instant_of(highest)
+}
+
+spec fn wraps_before(counter: Counter, tick: Int) -> Int { (max(tick, 1) - 1) / counter.limit() }
+
 pub spec fn slips(counter: Counter, tick: Tick) -> Bool {
   tick > 0 and counter.reading(tick - 1).calendar_days != counter.reading(tick).calendar_days
 }
@@ -150,4 +176,11 @@ proof fn correction_holds_until_slip(counter: Counter, tick: Tick, later: Tick, 
   later_ticks_come_later(counter.timebase, later, tick)
   numbers_follow_dates(:gregorian, counter.true_time(later).date, counter.true_time(tick).date)
   numbers_follow_dates(:gregorian, counter.true_time(later).date, slip)
+}
+
+proof fn count_up_to_wrap(counter: Counter, from: Tick, to: Tick) {
+  require to <= first_wrap_from(counter, from)
+  claim if from <= to { wraps_before(counter, to) == wraps_before(counter, from) }
+  claim wraps_before(counter, to + 1)
+    == wraps_before(counter, to) + if returns_to_zero(counter, to) { 1 } else { 0 }
 }

@@ -31,6 +31,11 @@ test "a wrap at midnight belongs to the day that it starts" {
   expect wrap_times(gps_weeks(), span("1999-08-23", "2019-04-06")).is_empty()
 }
 
+test "a span with just one tick has a first reading, and one with no tick has none" {
+  expect Events(gps_weeks(), span("2019-04-01", "2019-04-13")).first_reading()?.tick == 2048
+  expect Events(gps_weeks(), span("2019-04-01", "2019-04-06")).first_reading() is none
+}
+
 test "a span can't end before it starts" { expect Span(day("2030-01-02"), day("2030-01-01")) fails }
 
 test "wraps are counted without being stepped through" {

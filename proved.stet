@@ -2,10 +2,10 @@
 
 import ./calendar { numbers_follow_dates }
 import ./counters { Counter }
-import ./events { Events, returns_to_zero }
+import ./events { Events, returns_to_zero, slips }
 import ./instants { date_from }
 import ./spans { Span }
-import ./ticks { Tick }
+import ./ticks { Tick, ticks_pass_evenly }
 
 // Stepping through a span's events finds each wrap on the span's days once, in order, and finds no
 // others.
@@ -16,11 +16,13 @@ pub fn wrap_ticks(counter: Counter, span: Span) -> List<Tick> {
   }
 
   claim every i in 1..result.size { result[i - 1] < result[i] }
+  claim result.size == Events(counter, span).wrap_count()
 
   var found = List<Tick>(), events = Events(counter, span)
   spec all = events
   loop {
     decreases events.ticks_left()
+    invariant found.size + events.wrap_count() == all.wrap_count()
     invariant every tick: Tick {
       if events.covers(tick) { all.covers(tick) }
     }
@@ -58,4 +60,41 @@ proof fn span_is_whole_days(counter: Counter, span: Span, tick: Tick) {
   spec date = counter.true_time(tick).date
   numbers_follow_dates(:gregorian, date, date_from(span.first_day))
   numbers_follow_dates(:gregorian, date, date_from(span.last_day))
+}
+
+// An engineer applies one correction until the next event, so it mustn't change before then. Only
+// the rounding of a tick that isn't a whole number of nanoseconds may move it.
+pub proof fn correction_changes_only_at_events(counter: Counter, from: Tick, to: Tick) {
+  require from <= to
+  require every tick: Tick {
+    if from < tick <= to {
+      not returns_to_zero(counter, tick) and not slips(counter, tick)
+    }
+  }
+
+  spec drift =
+    counter.reading(to).correction.nanoseconds - counter.reading(from).correction.nanoseconds
+  claim -1 <= drift <= 1
+  claim if counter.timebase.seconds * 1_000_000_000 % counter.timebase.divided_by == 0 {
+    drift == 0
+  }
+
+  nothing_changes_between_events(counter, from, to)
+  ticks_pass_evenly(counter.timebase, from, to)
+  ticks_pass_evenly(counter.timebase, counter.count_at(from), counter.count_at(to))
+}
+
+proof fn nothing_changes_between_events(counter: Counter, from: Tick, to: Tick) {
+  require from <= to
+  require every tick: Tick {
+    if from < tick <= to {
+      not returns_to_zero(counter, tick) and not slips(counter, tick)
+    }
+  }
+
+  claim counter.count_at(to) - counter.count_at(from) == to - from
+  claim counter.reading(to).calendar_days == counter.reading(from).calendar_days
+  decreases to - from
+
+  if from < to { nothing_changes_between_events(counter, from, to - 1) }
 }

@@ -46,3 +46,13 @@ fn Timebase.scaled_length(self) -> Int { @seconds * nanoseconds_per_second }
 pub proof fn later_ticks_come_later(timebase: Timebase, a: Tick, b: Tick) {
   claim (a < b) == (timebase.instant_of(a) < timebase.instant_of(b))
 }
+
+// A number of ticks lasts as long wherever it starts, apart from rounding.
+pub proof fn ticks_pass_evenly(timebase: Timebase, from: Tick, to: Tick) {
+  require from <= to
+
+  spec exact = (to - from) * timebase.seconds * 1_000_000_000
+  spec rounding = timebase.instant_of(to) - timebase.instant_of(from) - exact / timebase.divided_by
+  claim 0 <= rounding <= 1
+  claim if timebase.seconds * 1_000_000_000 % timebase.divided_by == 0 { rounding == 0 }
+}
