@@ -17,11 +17,26 @@ pub NameClash is Shown {
 // Names are compared as they are on a disk that ignores case, where a clash would lose a report.
 pub fn for_fleet(fleet: [Model]) -> List<Text> fails NameClash {
   claim if succeeds {
-    result.size == fleet.size and every name in result { not name.bytes.has('/') }
+    result.size == fleet.size and every i, name in result { name == file_name(fleet[i].name) }
+  }
+
+  claim if succeeds {
+    every name in result { is_plain_name(name) }
+  }
+
+  // No report replaces another, and only a clash makes it fail.
+  claim succeeds == every i in 0..fleet.size {
+    every j in 0..i {
+      unicode.name_key(file_name(fleet[i].name)) != unicode.name_key(file_name(fleet[j].name))
+    }
   }
 
   var names = List<Text>(), owners = Map<Text, Text>()
-  for model in fleet {
+  for index, model in fleet {
+    invariant every key, _ in owners {
+      any earlier in 0..index { unicode.name_key(file_name(fleet[earlier].name)) == key }
+    }
+
     name = file_name(model.name)
     key = unicode.name_key(name)
     if owners.get(key) is some(first) { fail NameClash { first, second: model.name } }
@@ -34,7 +49,8 @@ pub fn for_fleet(fleet: [Model]) -> List<Text> fails NameClash {
 
 // Real models have names such as "EM-200/B", so what a file's name can't hold becomes "_".
 fn file_name(model_name: Str) -> Text {
-  claim not result.bytes.has('/')
+  claim is_plain_name(result) and result.ends_with(".txt")
+  claim if model_name.size > 0 { result[0] != '.' }
 
   var name = ""
   for c in model_name.chars {
@@ -46,4 +62,11 @@ fn file_name(model_name: Str) -> Text {
   }
 
   name + ".txt"
+}
+
+// Whether a name is free of the ASCII characters that make a path, or that some disk refuses.
+pub spec fn is_plain_name(name: Str) -> Bool {
+  every byte in name.bytes {
+    byte >= ' ' and byte is not ('/' | '\\' | ':' | '*' | '?' | '"' | '<' | '>' | '|')
+  }
 }

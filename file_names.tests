@@ -1,7 +1,17 @@
 test file_name {
-  "EM-200 rev 1.2" => "EM-200 rev 1.2.txt"
-  "Zähler"         => "Zähler.txt"
-  "EM-200/B"       => "EM-200_B.txt"
-  "../../etc/x"    => "_._.._etc_x.txt"
-  "C:\\meter\n"    => "C__meter_.txt"
+  "EM-200 rev 1.2"    => "EM-200 rev 1.2.txt"
+  "Zähler"            => "Zähler.txt"
+  "EM-200/B"          => "EM-200_B.txt"
+  "../../etc/x"       => "_._.._etc_x.txt"
+  "C:\\meter\n"       => "C__meter_.txt"
+  `a*b?c"d<e>f|g`     => "a_b_c_d_e_f_g.txt"
+  "a\u{85}b\u{202e}c" => "a_b_c.txt"
+}
+
+test "an ASCII character is kept unless README.md says that it's replaced" {
+  for code in 0..128 {
+    c = Char(u8(code))
+    is_replaced = code < 32 or code == 127 or `/\:*?"<>|`.chars.has(c)
+    expect file_name("a{c}b") == if is_replaced { "a_b.txt" } else { "a{c}b.txt" }
+  }
 }

@@ -42,7 +42,7 @@ test "nothing is written if any model is invalid" {
 }
 
 test "nothing is written if two reports would share a file" {
-  fleet = [named("é_1"), named("other"), named(each("é_1", "É_1", "é/1", "e\u{301}_1"))]
+  fleet = [named("é_1"), named("other"), named(each("é_1", "É_1", "é/1", "e\u{301}_1", " é_1"))]
   expect write_reports(grants.fake_folder(), fleet, century()) fails NameClash { first: "é_1", .. }
   expect Fs.files.is_empty()
 }
