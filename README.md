@@ -45,7 +45,7 @@ A narrow, fast counter can wrap billions of times, and every wrap gets a row. Th
 ## A model
 | Field | What it holds |
 |-|-|
-| `name` | Anything but a blank. The report is NAME.txt, with `_` for a leading dot, a control character or any of `/\:*?"<>\|`. |
+| `name` | Anything but a blank. The report is NAME.txt, with `_` for a leading dot, a control character or any of `/\:*?"<>\|`. NAME is cut short if it's over 251 bytes. |
 | `counter_widths` | One or more widths, of 1 to 64 bits. Each is a counter of its own. |
 | `epoch`, `epoch_time` | When the counters held zero, in UTC. The time is midnight if it's left out. |
 | `tick` | 1 to 100,000,000 `seconds`, `divided_by` 1 to 1,000,000,000. A watch crystal is `TickLength { seconds: 1, divided_by: 32_768 }`. |

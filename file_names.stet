@@ -5,6 +5,11 @@ must only panic explicitly
 import unicode
 import ./models { Model }
 
+// The common file systems refuse a longer name.
+const max_name_bytes = 255
+
+const extension = ".txt"
+
 // Two models whose reports would replace each other.
 pub data NameClash { first: Text, second: Text }
 
@@ -49,11 +54,14 @@ pub fn for_fleet(fleet: [Model]) -> List<Text> fails NameClash {
 
 // Real models have names such as "EM-200/B", so what a file's name can't hold becomes "_".
 fn file_name(model_name: Str) -> Text {
-  claim is_plain_name(result) and result.ends_with(".txt")
+  claim is_plain_name(result) and result.ends_with(".txt") and result.size <= 255
   claim if model_name.size > 0 { result[0] != '.' }
 
   var name = ""
   for c in model_name.chars {
+    invariant is_plain_name(name)
+    invariant if name.is_empty() { _rest.size == model_name.size } else { name[0] != '.' }
+
     is_reserved = c is '/' | '\\' | ':' | '*' | '?' | '"' | '<' | '>' | '|'
 
     // A leading dot would hide the file.
@@ -61,7 +69,7 @@ fn file_name(model_name: Str) -> Text {
     name.push_char(if is_reserved or is_hidden or c.is_unsafe_to_print() { '_' } else { c })
   }
 
-  name + ".txt"
+  name.first_bytes(max_name_bytes - extension.size) + extension
 }
 
 // Whether a name is free of the ASCII characters that make a path, or that some disk refuses.

@@ -15,3 +15,8 @@ test "an ASCII character is kept unless README.md says that it's replaced" {
     expect file_name("a{c}b") == if is_replaced { "a_b.txt" } else { "a{c}b.txt" }
   }
 }
+
+test "a name that's too long for a disk is cut short, between characters" {
+  expect file_name("a".repeat(each(251, 252, 5000))) == "a".repeat(251) + ".txt"
+  expect file_name("電".repeat(90)) == "電".repeat(83) + ".txt"
+}

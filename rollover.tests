@@ -47,6 +47,17 @@ test "nothing is written if two reports would share a file" {
   expect Fs.files.is_empty()
 }
 
+test "a long name gets a report with the whole name, unless it's cut short to another's" {
+  long = "a".repeat(300)
+  expect write_reports(
+    grants.fake_folder(),
+    [named(long + "1"), named(long + "2")],
+    century(),
+  ) fails NameClash { .. }
+  names = write_reports(grants.fake_folder(), [named(long), named("b")], century())
+  expect Fs.files.keys() == names and saved(names[0]).contains("Model     {long}\n")
+}
+
 test "the folder's size limit stops an endless report, and leaves the old one" {
   Fs.files["fast.txt"] = copy "old".bytes
   folder = grants.fake_folder().with_max_file_size(200_000)
