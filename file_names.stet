@@ -53,7 +53,7 @@ pub fn for_fleet(fleet: [Model]) -> List<Text> fails NameClash {
 }
 
 // Real models have names such as "EM-200/B", so what a file's name can't hold becomes "_".
-fn file_name(model_name: Str) -> Text {
+pub fn file_name(model_name: Str) -> Text {
   claim is_plain_name(result) and result.ends_with(".txt") and result.size <= 255
   claim if model_name.size > 0 { result[0] != '.' }
 

@@ -28,12 +28,40 @@ import ./ticks
 pub fn write_reports(folder: grants.Writable, fleet: [Model], span: Span) -> List<Text>
     fails InvalidModel | NameClash | io.Error uses files {
   claim never uses files except [grants.Writable.save_with]
-  claim before grants.Writable.save_with(_, name, _) { not name.bytes.has('/') }
-  claim if succeeds { grants.Writable.save_with.calls.size == fleet.size }
+  claim before grants.Writable.save_with(_, name, _) { file_names.is_plain_name(name) }
+
+  // The models take turns, and each one's save has its own name and its own report.
+  claim before grants.Writable.save_with(_, name, _) {
+    turn = grants.Writable.save_with.calls.size
+    turn < fleet.size and name == file_names.file_name(fleet[turn].name)
+  }
+
+  claim before reports.render(model, model_counters, days, _) {
+    turn = grants.Writable.save_with.calls.size
+    turn < fleet.size
+      and reports.render.calls.size == turn
+      and model == fleet[turn]
+      and model_counters == model.counters()
+      and days == span
+  }
+
+  claim if succeeds {
+    grants.Writable.save_with.calls.size == fleet.size
+      and reports.render.calls.size == fleet.size
+      and grants.Writable.save_with never failed
+      and reports.render never failed
+      and result == fleet.map(model => file_names.file_name(model.name))
+  }
+
+  // A fleet is refused before anything is written.
+  claim if fails InvalidModel or fails NameClash(_) { grants.Writable.save_with never called }
+  claim (fails InvalidModel) == not every model in fleet { model.is_within_limits() }
 
   counters_by_model = fleet.map(model => model.counters())
   names = file_names.for_fleet(fleet)
   for index, model in fleet {
+    invariant grants.Writable.save_with.calls.size == index and reports.render.calls.size == index
+
     folder.save_with(
       names[index],
       add => reports.render(model, counters_by_model[index], span, add),

@@ -1,7 +1,7 @@
 import sim
 import system { FakeDisk }
 import tasks
-import ./samples { span, unix_model }
+import ./samples { day, span, unix_model }
 
 with Fs, Disk, FileInfo, FileControl = FakeDisk.new()
 
@@ -20,6 +20,21 @@ test "each model gets its own report, which replaces an older one" {
   expect saved("b.txt").starts_with("Rollover")
     and saved("b.txt").contains("31-bit counter: 2 wraps")
   expect saved("a.txt").contains("32-bit counter: 1 wrap") and saved("notes.txt") == "kept"
+}
+
+test "each report is the one that its model would get alone" {
+  chip = Model {
+    ..unix_model(16, :every_fourth_year),
+    name: "b",
+    epoch: day("2000-01-01"),
+    tick: TickLength { seconds: 86_400 },
+  }
+
+  fleet = [named("a"), chip]
+  together = write_reports(grants.fake_folder(), fleet, century()).map(name => saved(name))
+  for index, model in fleet {
+    expect saved(write_reports(grants.fake_folder(), [model], century())[0]) == together[index]
+  }
 }
 
 test "an empty fleet has no reports" {
