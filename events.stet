@@ -37,14 +37,9 @@ pub Events is Iterator {
   fn next(edit self) -> Event? {
     claim @counter == old @counter
     claim if result is some(event) {
-      event.reading == @counter.reading(event.reading.tick)
-        and (old self).covers(event.reading.tick)
-        and (event.wrap is not none) == returns_to_zero(@counter, event.reading.tick)
-        and event.is_slip == slips(@counter, event.reading.tick)
-        and (event.wrap is not none or event.is_slip)
+      (old self).covers(event.reading.tick) and event.is_true_of(@counter)
     }
 
-    claim if result is some(event) and event.wrap is some(wrap) { is_wrap_of(@counter, wrap) }
     claim (old self).wrap_count()
       == @wrap_count() + if result is some(event) and event.wrap is not none { 1 } else { 0 }
 
@@ -151,6 +146,15 @@ pub spec fn Events.covers(self, tick: Tick) -> Bool { @next_tick <= tick < @end_
 
 pub spec fn returns_to_zero(counter: Counter, tick: Tick) -> Bool {
   tick > 0 and counter.count_at(tick - 1) != 0 and counter.count_at(tick) == 0
+}
+
+// Whether something happens at the event's tick, and the event says just what.
+pub spec fn Event.is_true_of(self, counter: Counter) -> Bool {
+  @reading == counter.reading(@reading.tick)
+    and (@wrap is not none) == returns_to_zero(counter, @reading.tick)
+    and @is_slip == slips(counter, @reading.tick)
+    and (@wrap is not none or @is_slip)
+    and if @wrap is some(wrap) { is_wrap_of(counter, wrap) }
 }
 
 // Whether the display jumps from the counter's highest value back to the epoch.

@@ -4,10 +4,11 @@ must only panic explicitly
 
 import unicode
 import ./counters { Counter, Reading }
-import ./events { Event, Events, Wrap }
+import ./events { Event, Events, Wrap, returns_to_zero, slips }
 import ./instants { Offset, date_from, nanoseconds_per_day }
 import ./models { Model, TickLength }
 import ./spans { Span }
+import ./ticks { Tick }
 
 // A long table is written a page at a time, each with its own headings, so that a report of any
 // length needs little memory.
@@ -19,6 +20,15 @@ const headings: List<Text> = [
 
 // Passes the report to `add` in pieces. `counters` are the model's.
 pub fn render<E>(model: Model, counters: [Counter], span: Span, add: fn([u8]) fails E) fails E {
+  // Each counter gets one table, in order.
+  claim before render_counter(counter, days, _) {
+    counters.get(render_counter.calls.size) == some(counter) and days == span
+  }
+
+  claim if succeeds {
+    render_counter.calls.size == counters.size and render_counter never failed
+  }
+
   add(introduction(model, span))
   add(calendar_section(model, span))
   for counter in counters { render_counter(counter, span, add) }
@@ -79,30 +89,100 @@ fn calendar_section(model: Model, span: Span) -> Text {
     """
 }
 
+// A counter's table has a row for the span's first tick, and then one for each event.
+type Row = start(Reading) | event(Event)
+
 fn render_counter<E>(counter: Counter, span: Span, add: fn([u8]) fails E) fails E {
+  spec all = Events(counter, span)
+
+  // Every row that's written is true, and comes after all the others, so none is repeated.
+  claim before add_page(rows, _, _) {
+    every row in rows { row.is_true_of(all) }
+  }
+
+  claim before add_page(rows, _, _) {
+    (every i in 1..rows.size { rows[i - 1].place() < rows[i].place() })
+      and every row in rows { is_written_before(row.place()) }
+  }
+
+  // No wrap or leap day is left out, and nor is the start.
+  claim if succeeds {
+    every tick: Tick {
+      if all.covers(tick) and (returns_to_zero(counter, tick) or slips(counter, tick)) {
+        is_written(tick)
+      }
+    }
+  }
+
+  claim if succeeds and all.first_reading() is not none { is_written(start_place) }
+
   events = Events(counter, span)
   wraps = events.wrap_count()
   add("\n{counter.width}-bit counter: {wraps} {if wraps == 1 { "wrap" } else { "wraps" }}\n")
   start = events.first_reading() else return add("No tick falls in the span.\n")
 
-  var page: List<List<Text>> = [headings, row("start", start, none)]
+  var page: List<Row> = [:start(start)]
   for event in events {
-    if page.size > rows_per_page {
-      add(page_text(page) + "\n")
-      page = [headings]
+    invariant _rest.counter == counter
+    invariant every tick: Tick {
+      if _rest.covers(tick) { all.covers(tick) }
     }
 
-    page.push(row(label(event), event.reading, event.wrap))
+    invariant page.size > 0 and every row in page { row.is_true_of(all) }
+    invariant every i in 1..page.size { page[i - 1].place() < page[i].place() }
+    invariant every row in page { is_written_before(row.place()) }
+    invariant every row in page {
+      every tick: Tick {
+        if _rest.covers(tick) { row.place() < tick }
+      }
+    }
+
+    invariant is_written(start_place) or has_row(page, start_place)
+    invariant every tick: Tick {
+      if all.covers(tick) and (returns_to_zero(counter, tick) or slips(counter, tick)) {
+        is_written(tick) or has_row(page, tick) or _rest.covers(tick)
+      }
+    }
+
+    prove is_written_before(event.reading.tick) by { prove is_written_before(page[0].place()) }
+    if page.size >= rows_per_page {
+      add_page(page, "\n", add)
+      prove is_written_before(event.reading.tick)
+      prove every row in page { is_written(row.place()) }
+      page.clear()
+    }
+
+    spec earlier = page
+    page.push(:event(event))
+    prove page[page.size - 1].place() == event.reading.tick
+    prove has_row(page, event.reading.tick)
+    prove every row in earlier { has_row(page, row.place()) }
   }
 
-  add(page_text(page))
+  add_page(page, "", add)
+}
+
+// The proofs about a table follow its rows as far as this function.
+fn add_page<E>(rows: [Row], ending: Str, add: fn([u8]) fails E) fails E {
+  claim before unicode.format_table(lines, _) {
+    lines.size == rows.size + 1 and every i, row in rows { lines[i + 1] == row.cells() }
+  }
+
+  add(unicode.format_table([headings] + rows.map(row => row.cells()), [:left, :right]) + ending)
+}
+
+fn Row.cells(self) -> List<Text> {
+  match self {
+    :start(reading) => cells("start", reading, none)
+    :event(event) => cells(label(event), event.reading, event.wrap)
+  }
 }
 
 fn label(event: Event) -> Str {
   if event.wrap is none { "leap day" } else if event.is_slip { "wrap, leap day" } else { "wrap" }
 }
 
-fn row(event: Str, reading: Reading, wrap: Wrap?) -> List<Text> {
+fn cells(event: Str, reading: Reading, wrap: Wrap?) -> List<Text> {
   [
     event,
     "{reading.tick}",
@@ -114,4 +194,34 @@ fn row(event: Str, reading: Reading, wrap: Wrap?) -> List<Text> {
   ]
 }
 
-fn page_text(rows: [List<Text>]) -> Text { unicode.format_table(rows, [:left, :right]) }
+// Where a row stands in its table. The start comes before any event, even one on the same tick.
+spec fn Row.place(self) -> Int {
+  match self {
+    :start(_) => start_place
+    :event(event) => event.reading.tick
+  }
+}
+
+const start_place = -1
+
+spec fn Row.is_true_of(self, events: Events) -> Bool {
+  match self {
+    :start(reading) => events.first_reading() == some(reading)
+    :event(event) => events.covers(event.reading.tick) and event.is_true_of(events.counter)
+  }
+}
+
+spec fn has_row(rows: [Row], place: Int) -> Bool {
+  any row in rows { row.place() == place }
+}
+
+spec fn is_written(place: Int) -> Bool {
+  any add_page(rows, _, _) returned _ { has_row(rows, place) }
+}
+
+// Whether all the rows that have been written stand before a place.
+spec fn is_written_before(place: Int) -> Bool {
+  every add_page(rows, _, _) returned _ {
+    every row in rows { row.place() < place }
+  }
+}
