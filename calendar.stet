@@ -92,6 +92,52 @@ pub fn Calendar.next_slip_after(self, true_date: Date) -> Date? {
   first_of_march(100 * if century % 4 == 0 { century + 1 } else { century })
 }
 
+// A run of true dates on which a calendar stays the same number of days behind.
+internal data Period { from: Date, days_behind: i128 }
+
+// Splits the true dates from `first` to `last` at each one where this calendar slips.
+internal fn Calendar.periods(self, first: Date, last: Date) -> List<Period> {
+  proved require Calendar.gregorian.has(first), first <= last, last.year <= 9999
+  claim terminates
+  claim result.size > 0 and result[0].from == first
+  claim every period in result {
+    first <= period.from <= last and period.days_behind == @days_behind(period.from)
+  }
+
+  claim every i in 1..result.size { result[i - 1].from < result[i].from }
+
+  // Whoever looks a date up in the list gets the right number of days.
+  claim every i, period in result {
+    every date: Date {
+      if period.from <= date <= last and (i + 1 == result.size or date < result[i + 1].from) {
+        period.days_behind == @days_behind(date)
+      }
+    }
+  }
+
+  var periods = List<Period>(), from = first
+  while from <= last {
+    // By the year 9999, a calendar is fewer than 100 days behind.
+    decreases 100 - @days_behind(from)
+    invariant first <= from and Calendar.gregorian.has(from)
+    invariant if periods.is_empty() { from == first } else { periods[0].from == first }
+    invariant every period in periods { period.from < from }
+    invariant every i, period in periods {
+      every date: Date {
+        if period.from <= date
+            and date < (if i + 1 == periods.size { from } else { periods[i + 1].from }) {
+          period.days_behind == @days_behind(date)
+        }
+      }
+    }
+
+    periods.push(Period { from, days_behind: @days_behind(from) })
+    from = @next_slip_after(from) else break
+  }
+
+  periods
+}
+
 pub fn first_of_march(year: Year) -> Date { Date { year, month: 3, day: 1 } }
 
 fn Calendar.new_years_day(self, year: Year) -> i128 {
@@ -169,4 +215,12 @@ pub proof fn numbers_follow_dates(calendar: Calendar, a: Date, b: Date) {
   require calendar.has(a), calendar.has(b)
   claim (a < b) == (calendar.day_number(a) < calendar.day_number(b))
   claim (a == b) == (calendar.day_number(a) == calendar.day_number(b))
+}
+
+pub proof fn first_slip_is_in_march_2100(true_date: Date) {
+  require first_of_march(1900) <= true_date
+
+  spec days = Calendar.every_fourth_year.days_behind(true_date)
+  claim (days == 0) == (true_date < first_of_march(2100))
+  claim (days == 1) == (first_of_march(2100) <= true_date < first_of_march(2200))
 }

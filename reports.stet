@@ -71,14 +71,11 @@ fn calendar_section(model: Model, span: Span) -> Text {
   first_day = max(model.epoch, span.first_day)
   if model.calendar is :gregorian or first_day > span.last_day { return "" }
 
-  var rows: List<List<Text>> = [["From", "Correction"]], from = date_from(first_day)
-  while from <= date_from(span.last_day) {
-    // By the year 9999, a calendar is fewer than 100 days behind.
-    decreases 100 - model.calendar.days_behind(from)
-
-    correction = Offset { nanoseconds: model.calendar.days_behind(from) * nanoseconds_per_day }
-    rows.push(["{from}", "{correction}"])
-    from = model.calendar.next_slip_after(from) else break
+  periods = model.calendar.periods(date_from(first_day), date_from(span.last_day))
+  var rows: List<List<Text>> = [["From", "Correction"]]
+  for period in periods {
+    correction = Offset { nanoseconds: period.days_behind * nanoseconds_per_day }
+    rows.push(["{period.from}", "{correction}"])
   }
 
   """
