@@ -1,0 +1,216 @@
+// Compares saved reports with those of a device that's stepped one tick at a time. The device is
+// written from SPEC.md and README.md on std's dates, and shares no arithmetic with the package.
+
+import grants
+import rollover { Calendar, Model, Span, TickLength }
+import system { FakeDisk }
+import time
+
+with Fs, Disk, FileInfo, FileControl = FakeDisk.new()
+
+const second: i128 = 1_000_000_000
+const whole_day: i128 = 86_400 * second
+
+fn date(year: Int, month: Int, day: Int) -> time.Date {
+  time.Date.of(year, month, day) else panic("that isn't a date")
+}
+
+// A chip's calendar repeats the true years 2000 to 2003 for ever.
+fn day_count(calendar: Calendar, day: time.Date) -> Int {
+  if calendar is :gregorian { return day.day_number() }
+  in_cycle = date(2000 + day.year % 4, day.month, day.day)
+  1461 * (day.year / 4) + in_cycle.day_number() - date(2000, 1, 1).day_number()
+}
+
+fn day_text(calendar: Calendar, count: Int) -> Text {
+  if calendar is :gregorian { return "{time.Date.from_day_number(count)}" }
+  day = time.Date.from_day_number(date(2000, 1, 1).day_number() + count % 1461)
+  "{count / 1461 * 4 + day.year - 2000}-{day.month.zero_pad(2)}-{day.day.zero_pad(2)}"
+}
+
+fn clock_text(nanoseconds: i128) -> Text {
+  whole = time.TimeOfDay.from_ms_since_midnight(Int(nanoseconds / second) * 1000)
+  var decimals = ".{Int(nanoseconds % second).zero_pad(9)}"
+  while decimals.ends_with("0") or decimals == "." { _ = decimals.pop() }
+  "{whole}{decimals}"
+}
+
+fn offset_text(nanoseconds: i128) -> Text {
+  if nanoseconds == 0 { return "0" }
+  size = nanoseconds.abs()
+  var parts = List<Text>()
+  if size >= whole_day { parts.push("{size / whole_day}d") }
+  if size % whole_day > 0 { parts.push(clock_text(size % whole_day)) }
+  (if nanoseconds < 0 { "-" } else { "+" }) + parts.join(" ")
+}
+
+// Nanoseconds from the start of the epoch's day until a number of ticks have passed.
+fn elapsed(model: Model, ticks: Int) -> i128 {
+  i128(model.epoch_time.ms_since_midnight()) * 1_000_000
+    + i128(ticks) * model.tick.seconds * second / model.tick.divided_by
+}
+
+fn true_day(model: Model, tick: Int) -> time.Date {
+  model.epoch.plus_days(Int(elapsed(model, tick) / whole_day)) else panic("it's after 9999")
+}
+
+fn time_text(model: Model, calendar: Calendar, ticks: Int) -> Text {
+  passed = elapsed(model, ticks)
+  count = day_count(calendar, model.epoch) + Int(passed / whole_day)
+  "{day_text(calendar, count)} {clock_text(passed % whole_day)}"
+}
+
+// How many more days the device's calendar has than the true one, from the epoch to a true day.
+fn extra_days(model: Model, day: time.Date) -> Int {
+  day_count(model.calendar, day)
+    - day_count(model.calendar, model.epoch)
+    - (day.day_number() - model.epoch.day_number())
+}
+
+fn counter_lines(model: Model, width: Int, span: Span) -> List<Text> {
+  var rows = List<Text>(), tick = 0, count = 0, count_before = 0, extra_before = 0, wraps = 0
+  while true_day(model, tick) <= span.last_day {
+    extra = extra_days(model, true_day(model, tick))
+    (is_wrap, is_leap_day) = (count < count_before, extra != extra_before)
+    if true_day(model, tick) >= span.first_day and (rows.is_empty() or is_wrap or is_leap_day) {
+      when = "{tick} {time_text(model, :gregorian, tick)}"
+      shown = time_text(model, model.calendar, count)
+      correction = offset_text(elapsed(model, tick) - elapsed(model, count) + extra * whole_day)
+      if rows.is_empty() { rows.push("start {when} {shown} {correction}") }
+      if is_wrap {
+        label = if is_leap_day { "wrap, leap day" } else { "wrap" }
+        before = time_text(model, model.calendar, count_before)
+        jump = offset_text(elapsed(model, count) - elapsed(model, count_before))
+        rows.push("{label} {when} {before} {shown} {jump} {correction}")
+        wraps += 1
+      } else if is_leap_day {
+        rows.push("leap day {when} {shown} {correction}")
+      }
+    }
+
+    (tick, count_before, extra_before) = (tick + 1, count, extra)
+    count = if count + 1 == i128(1) << width { 0 } else { count + 1 }
+  }
+
+  if rows.is_empty() { rows.push("No tick falls in the span.") }
+  ["{width}-bit counter: {wraps} wrap{if wraps == 1 { "" } else { "s" }}"] + rows
+}
+
+fn calendar_lines(model: Model, span: Span) -> List<Text> {
+  first = max(model.epoch, span.first_day)
+  if model.calendar is :gregorian or first > span.last_day { return [] }
+  var lines: List<Text> = [
+    "Count days as the device does, with a 29 February in every fourth year, even 2100.",
+    "Calendar correction, which each counter's correction includes",
+    "From Correction",
+    "{first} {offset_text(extra_days(model, first) * whole_day)}",
+  ]
+
+  for year in first.year..=span.last_day.year {
+    march = date(year, 3, 1)
+    if year % 4 == 0 and time.Date.of(year, 2, 29) is none and first < march <= span.last_day {
+      lines.push("{march} +{extra_days(model, march)}d")
+    }
+  }
+
+  lines
+}
+
+fn expected_lines(model: Model, span: Span) -> List<Text> {
+  divisor = if model.tick.divided_by == 1 { "" } else { "/{model.tick.divided_by}" }
+  is_true = model.calendar is :gregorian
+  heading: List<Text> = [
+    "Rollover rehearsal report",
+    "Model {model.name}",
+    "Epoch {model.epoch} {model.epoch_time}",
+    "Tick {model.tick.seconds}{divisor} s",
+    "Calendar {if is_true { "Gregorian" } else { "every fourth year is a leap year" }}",
+    "Span {span.first_day} to {span.last_day}",
+    "Times are in UTC. Add a row's correction to the shown time, until the next row's tick.",
+  ]
+
+  heading
+    + calendar_lines(model, span)
+    + model.counter_widths.flat_map(width => counter_lines(model, width, span))
+}
+
+// This leaves out spacing and the tables' headings, which reports.tests covers.
+fn saved_lines(name: Str) -> List<Text> {
+  text = (Fs.files.get(name) else panic("no such file")).utf8_lossy()
+  text.lines()
+    .filter(line => not line.is_empty() and not line.starts_with("Event"))
+    .map(line => line.words().list().join(" "))
+}
+
+fn check_reports(fleet: [Model], span: Span) {
+  _ = rollover.write_reports(grants.fake_folder(), fleet, span)
+  expect Fs.files.size == fleet.size
+  for model in fleet {
+    expect saved_lines("{model.name}.txt") == expected_lines(model, span)
+  }
+}
+
+fn chip(widths: List<Int>, epoch: time.Date, seconds: Int, divided_by: Int = 1) -> Model {
+  Model {
+    name: "chip",
+    counter_widths: widths,
+    epoch,
+    tick: TickLength { seconds, divided_by },
+    calendar: :every_fourth_year,
+  }
+}
+
+test "every leap day and wrap is listed, from the earliest epoch for eight thousand years" {
+  slow = chip([2, 7, 64], date(1900, 3, 1), 100_000_000)
+  fleet = [slow, Model { ..slow, name: "true", counter_widths: [9], calendar: :gregorian }]
+  check_reports(fleet, Span(date(each(0, 2250), 1, 1), date(9990, 12, 31)))
+}
+
+test "a long table loses nothing between its pages" {
+  check_reports([chip([1], date(2000, 1, 1), 7_000_000)], Span(date(2000, 1, 1), date(2510, 1, 1)))
+}
+
+test "every short span around 1 March 2100 has its own ticks' rows" {
+  fleet = [chip([1, 2], date(2100, 2, 25), each(43_200, 86_400, 2 * 86_400, 3 * 86_400))]
+  days = date(2100, 2, 24).through(date(2100, 3, 3))
+  for first, first_day in days {
+    for last_day in days[first..] { check_reports(fleet, Span(first_day, last_day)) }
+  }
+}
+
+test "fast ticks are listed to the nanosecond" {
+  (seconds, divided_by, ms) = each((3, 2, 600_000), (1, 32_768, 10), (100_003, 999_999_937, 40))
+  day = date(2100, 2, 28)
+  epoch_time = time.TimeOfDay.from_ms_since_midnight(86_400_000 - ms)
+  check_reports([Model { ..chip([3, 8], day, seconds, divided_by), epoch_time }], Span(day, day))
+}
+
+// These ranges keep a rehearsal short enough to step through.
+type Narrow = Int where 1 <= it <= 9
+type Seconds = Int where 3600 <= it <= 100_000_000
+type Divisor = Int where 1 <= it <= 7
+type TicksFromEpoch = Int where -20 <= it <= 300
+
+// This reaches back to 1 March 1900.
+type DaysEarly = Int where 0 <= it <= 73_048
+
+data Device { width: Narrow, calendar: Calendar, epoch_time: time.TimeOfDay, divided_by: Divisor }
+
+test "any fleet's reports are those of its stepped devices" (
+  devices: [Device; 2],
+  days_early: DaysEarly,
+  seconds: Seconds,
+  a: TicksFromEpoch,
+  b: TicksFromEpoch,
+) {
+  epoch = date(2100, 2, 28).day_number() - days_early
+  var fleet = List<Model>()
+  for index, Device { width, calendar, epoch_time, divided_by } in devices {
+    base = chip([width + 2, width], time.Date.from_day_number(epoch), seconds, divided_by)
+    fleet.push(Model { ..base, name: "meter {index}", calendar, epoch_time })
+  }
+
+  first_day = time.Date.from_day_number(epoch + min(a, b) * seconds / 86_400)
+  last_day = time.Date.from_day_number(epoch + max(a, b) * seconds / 86_400)
+  check_reports(fleet, Span(first_day, last_day))
+}
