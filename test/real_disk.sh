@@ -1,0 +1,38 @@
+#!/bin/sh
+# Checks what a fake disk can't show: links, the limit on a name, and a report of real size.
+set -eu
+
+work=$(mktemp -d)
+trap 'rm -rf "$work"' EXIT
+stet build tests/rehearse/main.stet -o "$work/rehearse"
+mkdir -p "$work/disk/reports" "$work/disk/outside"
+cd "$work/disk"
+
+check() {
+  [ "$2" = "$3" ] || { echo "$1: expected $3, but found $2" >&2; exit 1; }
+}
+
+# Names that look like paths, or are too long for a file, get reports inside the folder.
+../rehearse 32 ../outside/up "$PWD/outside/absolute" .. "$(printf '%0300d' 7)"
+check "reports of odd names" "$(ls reports | wc -l)" 4
+check "files outside the folder" "$(ls -A . outside | tr '\n' ' ')" ".: outside reports  outside: "
+
+# A link at a report's name doesn't lead a report out of the folder.
+echo kept > outside/old
+ln -s ../outside/old reports/old.txt
+ln -s ../outside/new reports/new.txt
+for name in old new; do
+  status=0
+  ../rehearse 32 "$name" 2> /dev/null || status=$?
+  check "exit code with a link at $name.txt" "$status" 1
+done
+check "files behind the links" "$(ls -A outside) $(cat outside/old)" "old kept"
+
+# From 1970 to the end of 9999 there are 253,402,300,800 seconds, and 60 false leap days.
+../rehearse 18 large
+wraps=$(((253402300800 - 1) / 262144))
+check "heading" "$(grep -- '-bit counter' reports/large.txt)" "18-bit counter: $wraps wraps"
+check "wraps on their ticks" \
+  "$(awk '$1 == "wrap" && $2 == ++n * 262144 { right++ } END { print right, n }' reports/large.txt)" \
+  "$wraps $wraps"
+check "leap days" "$(grep -c '^leap day' reports/large.txt)" 60
