@@ -36,7 +36,14 @@ test "a span with just one tick has a first reading, and one with no tick has no
   expect Events(gps_weeks(), span("2019-04-01", "2019-04-06")).first_reading() is none
 }
 
-test "a span can't end before it starts" { expect Span(day("2030-01-02"), day("2030-01-01")) fails }
+test "a span can't end before it starts" {
+  _ = Span(day("2030-01-02"), day("2030-01-01")) catch e {
+    expect "{e}" == "the span ends on 2030-01-01, before it starts on 2030-01-02"
+    return
+  }
+
+  panic("it was accepted")
+}
 
 test "wraps are counted without being stepped through" {
   tick = TickLength { seconds: 1, divided_by: 1_000_000_000 }

@@ -1,3 +1,5 @@
+import ./samples { unix_model }
+
 test file_name {
   "EM-200 rev 1.2"    => "EM-200 rev 1.2.txt"
   "Zähler"            => "Zähler.txt"
@@ -19,4 +21,11 @@ test "an ASCII character is kept unless README.md says that it's replaced" {
 test "a name that's too long for a disk is cut short, between characters" {
   expect file_name("a".repeat(each(251, 252, 5000))) == "a".repeat(251) + ".txt"
   expect file_name("電".repeat(90)) == "電".repeat(83) + ".txt"
+}
+
+test "a clash names both models" {
+  fleet = ["a/b", "c", "A_b"].map(name => Model { ..unix_model(8), name })
+  expect for_fleet(fleet) fails NameClash { first: "a/b", second: "A_b" }
+  expect "{NameClash { first: "a", second: "A" }}"
+    == `the models "a" and "A" would share one report file`
 }

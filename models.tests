@@ -47,3 +47,12 @@ test "a refusal names the model and says what's allowed" {
   expect "{unix_model(65).invalid(:width_out_of_range(65))}"
     == `can't rehearse the model "unix": a counter's width has to be 1 to 64 bits, not 65`
 }
+
+fn refusal(flaw: Flaw) -> Text { "{unix_model(8).invalid(flaw)}".cut_text(": ").1 else "" }
+
+test refusal {
+  :blank_name         => "its name is blank"
+  :no_counters        => "it has no counters"
+  :tick_out_of_range  => "its tick has to be 1 to 100,000,000 seconds, divided by 1 to 1,000,000,000"
+  :epoch_out_of_range => "a chip that leaps every fourth year needs an epoch from 1900-03-01 to 2100-02-28"
+}

@@ -84,6 +84,12 @@ test "the folder's size limit stops an endless report, and leaves the old one" {
   expect Fs.files.keys().sorted() == ["fast.txt", "slow.txt"] and saved("fast.txt") == "old"
 }
 
+test "a save that fails stops the rehearsal" {
+  folder = grants.fake_folder().with_max_file_size(200_000)
+  expect write_reports(folder, [named("fast", 1), named("slow")], century()) fails io.Error(_)
+  expect Fs.files.is_empty()
+}
+
 test "a report is whole or missing, whatever goes wrong with the disk" {
   fleet = [named("a", 30), named("b", 32)]
   var whole = Map<Text, List<u8>>()
