@@ -96,6 +96,15 @@ test "no wrap is lost or repeated between pages" {
   expect lines.count(line => line.starts_with("Event")) == wraps / rows_per_page + 1
 }
 
+test "a table repeats its headings after every 1,000 rows, below a blank line" {
+  model = Model { ..unix_model(1), tick: TickLength { seconds: 43_200 } }
+  pages =
+    report(model, Span(model.epoch, time.Date.from_day_number(2000))).split_text("\n\nEvent").list()
+  expect pages.map(
+    page => page.lines().count(line => line.starts_with("wrap") or line.starts_with("start"))
+  ) == [1000, 1000, 1]
+}
+
 test "a model's name can't forge a row" {
   model = Model { ..unix_model(64), name: "meter\nwrap 1" }
   expect not report(model, span("2027-01-01", "2027-01-01")).contains("\nwrap")
