@@ -134,6 +134,7 @@ fn latest_tick(timebase: Timebase, calendar: Calendar, time: DateTime) -> Tick? 
   prove every a: Tick {
     every b: Tick { (a < b) == (timebase.instant_of(a) < timebase.instant_of(b)) }
   } by {
+    // Ticks are at least a nanosecond apart.
     later_ticks_come_later(timebase, a, b)
   }
 

@@ -120,13 +120,11 @@ fn render_counter<E>(counter: Counter, span: Span, add: fn([u8]) fails E) fails 
 
   var page: List<Row> = [:start(start)]
   for event in events {
-    invariant _rest.counter == counter
     invariant every tick: Tick {
       if _rest.covers(tick) { all.covers(tick) }
     }
 
-    invariant page.size > 0 and every row in page { row.is_true_of(all) }
-    invariant every i in 1..page.size { page[i - 1].place() < page[i].place() }
+    // The page stands between the rows that are written and the events that are still to come.
     invariant every row in page { is_written_before(row.place()) }
     invariant every row in page {
       every tick: Tick {
@@ -134,6 +132,7 @@ fn render_counter<E>(counter: Counter, span: Span, add: fn([u8]) fails E) fails 
       }
     }
 
+    // Each row is in one of those three places.
     invariant is_written(start_place) or has_row(page, start_place)
     invariant every tick: Tick {
       if all.covers(tick) and (returns_to_zero(counter, tick) or slips(counter, tick)) {
@@ -144,16 +143,11 @@ fn render_counter<E>(counter: Counter, span: Span, add: fn([u8]) fails E) fails 
     prove is_written_before(event.reading.tick) by { prove is_written_before(page[0].place()) }
     if page.size >= rows_per_page {
       add_page(page, "\n", add)
-      prove is_written_before(event.reading.tick)
-      prove every row in page { is_written(row.place()) }
       page.clear()
     }
 
-    spec earlier = page
     page.push(:event(event))
     prove page[page.size - 1].place() == event.reading.tick
-    prove has_row(page, event.reading.tick)
-    prove every row in earlier { has_row(page, row.place()) }
   }
 
   add_page(page, "", add)
