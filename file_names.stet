@@ -30,11 +30,7 @@ pub fn for_fleet(fleet: [Model]) -> List<Text> fails NameClash {
   }
 
   // No report replaces another, and only a clash makes it fail.
-  claim succeeds == every i in 0..fleet.size {
-    every j in 0..i {
-      unicode.name_key(file_name(fleet[i].name)) != unicode.name_key(file_name(fleet[j].name))
-    }
-  }
+  claim succeeds == has_no_clash(fleet)
 
   var names = List<Text>(), owners = Map<Text, Text>()
   for index, model in fleet {
@@ -76,5 +72,13 @@ pub fn file_name(model_name: Str) -> Text {
 pub spec fn is_plain_name(name: Str) -> Bool {
   every byte in name.bytes {
     byte >= ' ' and byte is not ('/' | '\\' | ':' | '*' | '?' | '"' | '<' | '>' | '|')
+  }
+}
+
+pub spec fn has_no_clash(fleet: [Model]) -> Bool {
+  every i in 0..fleet.size {
+    every j in 0..i {
+      unicode.name_key(file_name(fleet[i].name)) != unicode.name_key(file_name(fleet[j].name))
+    }
   }
 }

@@ -56,6 +56,7 @@ pub fn write_reports(folder: grants.Writable, fleet: [Model], span: Span) -> Lis
   // A fleet is refused before anything is written.
   claim if fails InvalidModel or fails NameClash(_) { grants.Writable.save_with never called }
   claim (fails InvalidModel) == not every model in fleet { model.is_within_limits() }
+  claim if succeeds or fails NameClash(_) { succeeds == file_names.has_no_clash(fleet) }
 
   counters_by_model = fleet.map(model => model.counters())
   names = file_names.for_fleet(fleet)
