@@ -65,14 +65,41 @@ A narrow, fast counter can wrap billions of times, and every wrap gets a row. Th
 | `Events(counter, span)` | The wraps and leap days, to loop over. Its `wrap_count()` is instant. |
 
 ## What's proved
+**Counters and dates**
 - Converting a counter to a date and back gives the same counter, for every value below the limit of its width. The same goes for a tick and its true date.
-- Stepping through a span finds a wrap at each tick on the span's days where the counter returns to zero, once and in order, and nowhere else. It also finds each tick where the calendar's correction changes, and it always comes to an end.
-- For a chip that leaps every fourth year, the calendar's correction is zero before 1 March 2100, and one day exactly from then until 1 March 2200. On the true calendar it's always zero.
-- Adding the correction for a tick to the time that's shown gives the true time.
+- `count_for` gives a value for just the times from the epoch until the first wrap that are in the device's calendar. It's always below the limit. A time between two ticks gets the earlier one, from `tick_at` too.
+- Tick 0 comes at the model's epoch, and each later tick comes that many tick lengths after it, rounded down to a nanosecond.
 - Both calendars count their days one after another, by their leap years and the lengths of their months.
 - A model is accepted exactly when it's within the limits above, and its counters have its widths, epoch, tick and calendar.
-- `write_reports` touches files only by saving through a granted folder, under a name with no `/`. If it succeeds, it has made as many saves as there are models. Keeping a save inside the folder is then std's job.
-- None of the package's own arithmetic overflows.
+
+**Corrections**
+- For a chip that leaps every fourth year, the calendar's correction is zero before 1 March 2100, and one day exactly from then until 1 March 2200. On the true calendar it's always zero.
+- A device shows the true time until its first wrap, or for such a chip until 1 March 2100 if that's sooner.
+- Adding the correction for a tick to the time that's shown gives the true time.
+- A correction stays the same until the next wrap or leap day. If a tick isn't a whole number of nanoseconds, it stays within one.
+
+**Events**
+- Stepping through a span finds a wrap at each tick on the span's days where the counter returns to zero, once and in order, and nowhere else. It also finds each tick where the calendar's correction changes, and it always comes to an end.
+- `wrap_count` is the number of those wraps, and each one jumps from the time of the counter's highest value back to the epoch.
+
+**Reports**
+- A report has a table for each counter, in order. If any tick falls in the span, the table starts with the first one. Then it has a row for each wrap and leap day, once and in order, and no others. Each row holds the right values for its tick.
+- The list behind the calendar's table gives the right correction for every date that it covers.
+- If `write_reports` succeeds, it has made one save for each model, under that model's name, and laid out that model's report during it. No save failed, and no two names clash.
+- A fleet that's refused is refused before any save. It's called invalid only if a model is outside the limits, and fails with `NameClash` only if two file names clash.
+- `write_reports` touches files only by saving through a granted folder, under a name with none of `/\:*?"<>|`. A name has at most 255 bytes, and doesn't start with a dot.
+
+None of the package's own arithmetic overflows.
+
+## Where the proofs stop
+They follow a counter's rows until a page of them is turned into text, and the calendar's table as far as its list of dates and corrections. They say nothing about the text itself, or that its bytes reach the file.
+
+They rely on std and unicode, to keep a save inside the folder, to make it whole or not at all, and to say which names differ only in case or in how an accent was typed.
 
 ## What's only tested
-The text of a report, the size of a jump, `wrap_count`, and the length of a tick in nanoseconds are tested against known dates or a counter that's stepped by hand. So is the rounding of a time between two ticks. Finding names that clash, and never leaving a report half written when the disk fails, are tested too. That a value is below its counter's limit is checked on every call of `shown_time`.
+- **The text of a report,** which includes its heading, its labels, each printed date and correction, and the dates that the calendar's table covers. tests/stepped_device.tests compares saved reports, line by line, with those of a device that's stepped one tick at a time on std's dates. Spacing and pages are tested on fixed reports.
+- **Names and messages:** that a file's name keeps a model's other characters and loses its control characters, and what each refusal says.
+- **The disk.** Tests show that reports are saved on a disk that works. Simulations test that no report is left half written when the disk fails, or when rehearsals share a folder. test/real_disk.sh tries links that lead out of the folder, a long name, and a report of nearly a million wraps.
+- **`correct`,** when it's given anything but a reading's own time and correction.
+
+That a value is below its counter's limit is checked on every call of `shown_time`.
