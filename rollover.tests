@@ -57,9 +57,17 @@ test "nothing is written if any model is invalid" {
 }
 
 test "nothing is written if two reports would share a file" {
-  fleet = [named("é_1"), named("other"), named(each("é_1", "É_1", "é/1", "e\u{301}_1", " é_1"))]
+  fleet = [named("é_1"), named("other"), named(each("é_1", "É_1", "é/1", "e\u{301}_1"))]
   expect write_reports(grants.fake_folder(), fleet, century()) fails NameClash { first: "é_1", .. }
   expect Fs.files.is_empty()
+}
+
+test "a space at the start of a name sets it apart, as it does on a disk" {
+  Fs.ignores_case = true
+  spaced = each(" EM", "\u{a0}EM", "\u{3000}EM")
+  names = write_reports(grants.fake_folder(), [named("EM", 31), named(spaced, 32)], century())
+  expect names == ["EM.txt", "{spaced}.txt"]
+  expect saved(names[0]).contains("31-bit") and saved(names[1]).contains("32-bit")
 }
 
 test "a long name gets a report with the whole name, unless it's cut short to another's" {
