@@ -70,6 +70,36 @@ test "a space at the start of a name sets it apart, as it does on a disk" {
   expect saved(names[0]).contains("31-bit") and saved(names[1]).contains("32-bit")
 }
 
+const name_parts: List<Text> = [
+  "",
+  " ",
+  "\u{a0}",
+  "\t",
+  "_",
+  "/",
+  "-",
+  ".",
+  "e",
+  "E",
+  "é",
+  "É",
+  "e\u{301}",
+]
+
+// The disk is the judge here, so this shares no idea of a clash with the package.
+test "two models are refused just when, rehearsed one at a time, they end up in one file" {
+  Fs.ignores_case = true
+  (before, after) = each(("", "m"), ("m", "1"), ("m", ""))
+  fleet = [named(before + each(name_parts) + after), named(before + each(name_parts) + after)]
+  for model in fleet { _ = write_reports(grants.fake_folder(), [model], century()) }
+
+  if Fs.files.size == 1 {
+    expect write_reports(grants.fake_folder(), fleet, century()) fails NameClash { .. }
+  } else {
+    expect write_reports(grants.fake_folder(), fleet, century()) succeeds
+  }
+}
+
 test "a long name gets a report with the whole name, unless it's cut short to another's" {
   long = "a".repeat(300)
   expect write_reports(
