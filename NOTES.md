@@ -21,5 +21,5 @@
 - A counter's correction changes at a tick. So with a long tick, the extra day is due from its first tick on or after 1 March.
 - With a tick that isn't a whole number of nanoseconds, a row's correction can be a nanosecond out at the ticks after it. `Counter.reading` is exact at every tick.
 - A table in a report repeats its headings after every 1,000 rows.
-- Two models' file names clash if they differ only in case, or in how an accent was typed, since some disks would treat them as one file. Spaces at the start of a name don't set it apart either.
+- Two models' file names clash if they differ only in case, or in how an accent was typed, since some disks would treat them as one file.
 - Reports of models that aren't in the fleet are left in the folder.

@@ -35,11 +35,13 @@ pub fn for_fleet(fleet: [Model]) -> List<Text> fails NameClash {
   var names = List<Text>(), owners = Map<Text, Text>()
   for index, model in fleet {
     invariant every key, _ in owners {
-      any earlier in 0..index { unicode.name_key(file_name(fleet[earlier].name)) == key }
+      any earlier in 0..index { on_disk(file_name(fleet[earlier].name)) == key }
     }
 
     name = file_name(model.name)
-    key = unicode.name_key(name)
+
+    // `name_key` trims its text, but a disk keeps a space at the start of a name.
+    key = unicode.name_key("/" + name)
     if owners.get(key) is some(first) { fail NameClash { first, second: model.name } }
     owners[key] = model.name
     names.push(name)
@@ -78,7 +80,10 @@ pub spec fn is_plain_name(name: Str) -> Bool {
 pub spec fn has_no_clash(fleet: [Model]) -> Bool {
   every i in 0..fleet.size {
     every j in 0..i {
-      unicode.name_key(file_name(fleet[i].name)) != unicode.name_key(file_name(fleet[j].name))
+      on_disk(file_name(fleet[i].name)) != on_disk(file_name(fleet[j].name))
     }
   }
 }
+
+// What's left of a file's path on a disk that ignores case, and how an accent was typed.
+spec fn on_disk(name: Str) -> Text { unicode.name_key("/" + name) }

@@ -29,3 +29,8 @@ test "a clash names both models" {
   expect "{NameClash { first: "a", second: "A" }}"
     == `the models "a" and "A" would share one report file`
 }
+
+test "names clash by Unicode's rules for case and accents, beyond Latin letters too" {
+  (first, second) = each(("ΟΔΟΣ", "οδος"), ("Maß", "MASS"), ("СЧЁТ", "сче\u{308}т"))
+  expect for_fleet([first, second].map(name => Model { ..unix_model(8), name })) fails NameClash(_)
+}
