@@ -86,6 +86,7 @@ A narrow, fast counter can wrap billions of times, and every wrap gets a row. Th
 - A report has a table for each counter, in order. If any tick falls in the span, the table starts with the first one. Then it has a row for each wrap and leap day, once and in order, and no others. Each row holds the right values for its tick.
 - The list behind the calendar's table gives the right correction for every date that it covers.
 - If `write_reports` succeeds, it has made one save for each model, under that model's name, and laid out that model's report during it. No save failed, and no two names clash.
+- It fails with an `io.Error` only if a save failed, and it starts no save after that.
 - A fleet that's refused is refused before any save. It's called invalid only if a model is outside the limits, and fails with `NameClash` only if two file names clash.
 - `write_reports` touches files only by saving through a granted folder, under a name with none of `/\:*?"<>|`. A name has at most 255 bytes, and doesn't start with a dot.
 

@@ -53,6 +53,10 @@ pub fn write_reports(folder: grants.Writable, fleet: [Model], span: Span) -> Lis
       and result == fleet.map(model => file_names.file_name(model.name))
   }
 
+  // It blames the disk only for a save that failed, and makes no more after one.
+  claim if fails io.Error(_) { grants.Writable.save_with failed }
+  claim before grants.Writable.save_with(_, _, _) { grants.Writable.save_with never failed }
+
   // A fleet is refused before anything is written.
   claim if fails InvalidModel or fails NameClash(_) { grants.Writable.save_with never called }
   claim (fails InvalidModel) == not every model in fleet { model.is_within_limits() }
@@ -63,10 +67,12 @@ pub fn write_reports(folder: grants.Writable, fleet: [Model], span: Span) -> Lis
   for index, model in fleet {
     invariant grants.Writable.save_with.calls.size == index and reports.render.calls.size == index
 
-    folder.save_with(
-      names[index],
-      add => reports.render(model, counters_by_model[index], span, add),
-    )
+    folder.save_with(names[index], add => {
+      // The report is laid out during its save.
+      claim if succeeds { reports.render returned _ }
+
+      reports.render(model, counters_by_model[index], span, add)
+    })
   }
 
   names
