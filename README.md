@@ -84,7 +84,7 @@ A narrow, fast counter can wrap billions of times, and every wrap gets a row. Th
 
 **Reports**
 - A report has a table for each counter, in order. If any tick falls in the span, the table starts with the first one. Then it has a row for each wrap and leap day, once and in order, and no others. Each row holds the right values for its tick.
-- The list behind the calendar's table gives the right correction for every date that it covers.
+- For a chip that leaps every fourth year, the list behind the calendar's table is worked out for the span's days from the epoch on, and gives the right correction for each of them.
 - If `write_reports` succeeds, it has made one save for each model, under that model's name, and laid out that model's report during it. No save failed, and no two names clash.
 - It fails with an `io.Error` only if a save failed, and it starts no save after that.
 - A fleet that's refused is refused before any save. It's called invalid only if a model is outside the limits, and fails with `NameClash` only if two file names clash.
@@ -98,7 +98,7 @@ They follow a counter's rows until a page of them is turned into text, and the c
 They rely on std and unicode, to keep a save inside the folder, to make it whole or not at all, and to say which names differ only in case or in how an accent was typed.
 
 ## What's only tested
-- **The text of a report,** which includes its heading, its labels, each printed date and correction, and the dates that the calendar's table covers. tests/stepped_device.tests compares saved reports, line by line, with those of a device that's stepped one tick at a time on std's dates. Spacing and pages are tested on fixed reports.
+- **The text of a report,** which includes its heading, its labels, and each printed date and correction. tests/stepped_device.tests compares saved reports, line by line, with those of a device that's stepped one tick at a time on std's dates. Spacing and pages are tested on fixed reports.
 - **Names and messages:** that a file's name keeps a model's other characters and loses its control characters, and what each refusal says.
 - **The disk.** Tests show that reports are saved on a disk that works. Simulations test that no report is left half written when the disk fails, or when rehearsals share a folder. test/real_disk.sh tries links that lead out of the folder, a long name, and a report of nearly a million wraps.
 - **`correct`,** when it's given anything but a reading's own time and correction.

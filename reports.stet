@@ -3,6 +3,7 @@
 must only panic explicitly
 
 import unicode
+import ./calendar { Calendar }
 import ./counters { Counter, Reading }
 import ./events { Event, Events, Wrap, returns_to_zero, slips }
 import ./instants { Offset, date_from, nanoseconds_per_day }
@@ -28,6 +29,9 @@ pub fn render<E>(model: Model, counters: [Counter], span: Span, add: fn([u8]) fa
   claim if succeeds {
     render_counter.calls.size == counters.size and render_counter never failed
   }
+
+  // The calendar's table is never left out.
+  claim if succeeds { calendar_section(model, span) returned _ }
 
   add(introduction(model, span))
   add(calendar_section(model, span))
@@ -67,6 +71,18 @@ fn tick_text(tick: TickLength) -> Text {
 // Lists the calendar's part of the correction by true date, which is the same for every counter.
 fn calendar_section(model: Model, span: Span) -> Text {
   claim terminates
+
+  // A chip's table covers each day of the span from its epoch on.
+  claim before Calendar.periods(calendar, first, last) {
+    calendar == model.calendar
+      and first == date_from(max(model.epoch, span.first_day))
+      and last == date_from(span.last_day)
+  }
+
+  claim if model.calendar is :every_fourth_year
+      and max(model.epoch, span.first_day) <= span.last_day {
+    Calendar.periods called
+  }
 
   first_day = max(model.epoch, span.first_day)
   if model.calendar is :gregorian or first_day > span.last_day { return "" }
@@ -158,6 +174,8 @@ fn add_page<E>(rows: [Row], ending: Str, add: fn([u8]) fails E) fails E {
   claim before unicode.format_table(lines, _) {
     lines.size == rows.size + 1 and every i, row in rows { lines[i + 1] == row.cells() }
   }
+
+  claim if succeeds { unicode.format_table.calls.size == 1 }
 
   add(unicode.format_table([headings] + rows.map(row => row.cells()), [:left, :right]) + ending)
 }
