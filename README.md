@@ -76,6 +76,7 @@ A narrow, fast counter can wrap billions of times, and every wrap gets a row. Th
 - For a chip that leaps every fourth year, the calendar's correction is zero before 1 March 2100, and one day exactly from then until 1 March 2200. On the true calendar it's always zero.
 - A device shows the true time until its first wrap, or for such a chip until 1 March 2100 if that's sooner.
 - Adding the correction for a tick to the time that's shown gives the true time.
+- `correct` adds any correction to any time in the device's calendar, counting days on that calendar, if the sum is between the true years 0 and 10²¹.
 - A correction stays the same until the next wrap or leap day. If a tick isn't a whole number of nanoseconds, it stays within one.
 
 **Events**
@@ -101,6 +102,5 @@ They rely on std and unicode, to keep a save inside the folder, to make it whole
 - **The text of a report,** which includes its heading, its labels, and each printed date and correction. tests/stepped_device.tests compares saved reports, line by line, with those of a device that's stepped one tick at a time on std's dates. Spacing and pages are tested on fixed reports.
 - **Names and messages:** that a file's name keeps a model's other characters and loses its control characters, and what each refusal says.
 - **The disk.** Tests show that reports are saved on a disk that works. Simulations test that no report is left half written when the disk fails, or when rehearsals share a folder. test/real_disk.sh tries links that lead out of the folder, a long name, and a report of nearly a million wraps.
-- **`correct`,** when it's given anything but a reading's own time and correction.
 
 That a value is below its counter's limit is checked on every call of `shown_time`.

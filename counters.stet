@@ -114,6 +114,12 @@ pub fn Counter.reading(self, tick: Tick) -> Reading {
 // 28 February 2100 may be the 29th. It's none if the shown time isn't in that calendar, or the sum
 // is out of range.
 pub fn Counter.correct(self, shown: DateTime, correction: Offset) -> DateTime? {
+  spec corrected = instant_of(@calendar, shown) + correction.nanoseconds
+  claim (result is not none) == (@calendar.has(shown.date) and Instant.of(corrected) is not none)
+  claim if result is some(time) {
+    @calendar.has(time.date) and instant_of(@calendar, time) == corrected
+  }
+
   if not @calendar.has(shown.date) { return none }
   sum = try instant_of(@calendar, shown).checked_add(correction.nanoseconds)
   time_at(@calendar, try Instant.of(sum))

@@ -74,6 +74,19 @@ test "a corrected reading is the true time" (width: Width, calendar: Calendar, t
   expect counter.correct(reading.shown_time, reading.correction) == reading.true_time
 }
 
+fn corrected(calendar: Calendar, month: Int, day: Int, hours: Int) -> Text {
+  correction = Offset { nanoseconds: i128(hours) * 3_600_000_000_000 }
+  sum = unix_counter(32, calendar).correct(midnight(2100, month, day), correction)
+  "{sum else panic("it's in range")}"
+}
+
+test corrected {
+  :gregorian, 2, 28, 24         => "2100-03-01 00:00:00"
+  :every_fourth_year, 2, 28, 24 => "2100-02-29 00:00:00"
+  :gregorian, 3, 1, -1          => "2100-02-28 23:00:00"
+  :every_fourth_year, 3, 1, -1  => "2100-02-29 23:00:00"
+}
+
 test "a correction can't lead out of the calendar" {
   nanoseconds = each(i128.min_value(), i128.max_value())
   expect unix_counter(32).correct(midnight(2000, 1, 1), Offset { nanoseconds }) is none
