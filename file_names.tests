@@ -18,6 +18,11 @@ test "an ASCII character is kept unless README.md says that it's replaced" {
   }
 }
 
+test "any other character is kept unless it's unsafe to print" (c: Char) {
+  if Int(c) < 128 { return }
+  expect file_name("a{c}b") == if c.is_unsafe_to_print() { "a_b.txt" } else { "a{c}b.txt" }
+}
+
 test "a name that's too long for a disk is cut short, between characters" {
   expect file_name("a".repeat(each(251, 252, 5000))) == "a".repeat(251) + ".txt"
   expect file_name("電".repeat(90)) == "電".repeat(83) + ".txt"
