@@ -40,12 +40,12 @@ wrap      4294967296  2106-02-07 06:28:16  2106-02-06 06:28:15  1970-01-01 00:00
 
 Add a row's correction to the shown time, **counting days on the device's own calendar**, until the next row. demo/main.stet rehearses a fleet of three models.
 
-A narrow, fast counter can wrap billions of times, and every wrap gets a row. The package has no limit of its own on that, so give the folder one, as above.
+A narrow, fast counter can wrap billions of times, and every wrap gets a row. The package has no limit of its own on that, and a caller's deadline doesn't stop it. So give the folder a size limit, as above.
 
 ## A model
 | Field | What it holds |
 |-|-|
-| `name` | Anything but a blank. The report is NAME.txt, with `_` for a leading dot, a control character or any of `/\:*?"<>\|`. NAME is cut short if it's over 251 bytes. |
+| `name` | Anything but a blank. The report is NAME.txt, with `_` for a leading dot, a character that's unsafe to print or any of `/\:*?"<>\|`. NAME is cut short if it's over 251 bytes. |
 | `counter_widths` | One or more widths, of 1 to 64 bits. Each is a counter of its own. |
 | `epoch`, `epoch_time` | When the counters held zero, in UTC. The time is midnight if it's left out. |
 | `tick` | 1 to 100,000,000 `seconds`, `divided_by` 1 to 1,000,000,000. A watch crystal is `TickLength { seconds: 1, divided_by: 32_768 }`. |
@@ -100,7 +100,7 @@ They rely on std and unicode, to keep a save inside the folder, to make it whole
 
 ## What's only tested
 - **The text of a report,** which includes its heading, its labels, and each printed date and correction. tests/stepped_device.tests compares saved reports, line by line, with those of a device that's stepped one tick at a time on std's dates. Spacing and pages are tested on fixed reports.
-- **Names and messages:** that a file's name keeps a model's other characters and loses its control characters, and what each refusal says.
+- **Names and messages:** that a file's name keeps a model's other characters and loses those that are unsafe to print, that a pair of models is refused just when a disk that ignores case would give them one file, and what each refusal says.
 - **The disk.** Tests show that reports are saved on a disk that works. Simulations test that no report is left half written when the disk fails, or when rehearsals share a folder. test/real_disk.sh tries links that lead out of the folder, a long name, and a report of nearly a million wraps.
 
 That a value is below its counter's limit is checked on every call of `shown_time`.
