@@ -1,6 +1,6 @@
 import time
 import ./models { Model, TickLength }
-import ./samples { day, span, unix_counter, unix_model }
+import ./samples { day, gps_model, span, unix_counter, unix_model }
 
 fn wrap_times(counter: Counter, days: Span) -> List<Text> {
   Events(counter, days).filter_map(event => event.wrap.map(_ => "{event.reading.true_time}"))
@@ -16,10 +16,7 @@ test "a 31-bit count of seconds wraps in 2038, and jumps back to 1970" {
     and "{wrap.shown_before}, {wrap.jump}" == "2038-01-19 03:14:07, -24855d 03:14:07"
 }
 
-fn gps_weeks() -> Counter {
-  tick = TickLength { seconds: 7 * 86_400 }
-  Model { ..unix_model(10), epoch: day("1980-01-06"), tick }.counters()[0]
-}
+fn gps_weeks() -> Counter { gps_model().counters()[0] }
 
 test "the GPS week number wraps on its published dates, and the epoch isn't a wrap" {
   expect wrap_times(gps_weeks(), span("1970-01-01", "2040-01-01"))

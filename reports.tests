@@ -1,5 +1,5 @@
 import time
-import ./samples { day, span, unix_model }
+import ./samples { day, gps_model, span, unix_model }
 
 fn report(model: Model, days: Span) -> Text {
   var bytes = List<u8>()
@@ -64,6 +64,87 @@ test "a counter that wrapped before the span starts with a correction" {
     Event            Tick  True time            Shown before                   Shown                Jump                    Correction
     start  58941820108800  2027-01-01 00:00:00                                 1970-01-01 16:49:04                          +20818d 07:10:56
     wrap   58944131170304  2027-01-01 19:35:28  1970-01-02 12:24:31.999969482  1970-01-01 00:00:00  -1d 12:24:31.999969482  +20819d 19:35:28
+
+    """
+}
+
+// Returns the end of a report, from the heading of its last counter's table.
+fn last_table(model: Model, first_day: Str, last_day: Str) -> Text {
+  report(model, span(first_day, last_day)).cut_last_text("\n\n").1 else panic("there's no table")
+}
+
+test "a span between two ticks starts with the tick that the device holds" {
+  expect last_table(gps_model(), "2027-01-04", "2027-01-08") == """
+    10-bit counter: 0 wraps
+    Event  Tick  True time            Shown before  Shown                Jump  Correction
+    start  2452  2027-01-03 00:00:00                1987-10-04 00:00:00        +14336d
+
+    """
+}
+
+test "the days before a span's first tick have the correction from before its wrap" {
+  expect last_table(gps_model(), "2038-11-20", "2038-11-21") == """
+    10-bit counter: 1 wrap
+    Event  Tick  True time            Shown before         Shown                Jump    Correction
+    start  3071  2038-11-14 00:00:00                       1999-08-15 00:00:00          +14336d
+    wrap   3072  2038-11-21 00:00:00  1999-08-15 00:00:00  1980-01-06 00:00:00  -7161d  +21504d
+
+    """
+}
+
+test "a wrap on the start's tick is listed and counted only if it's inside the span" {
+  expect last_table(gps_model(), "2038-11-22", "2038-11-26") == """
+    10-bit counter: 0 wraps
+    Event  Tick  True time            Shown before  Shown                Jump  Correction
+    start  3072  2038-11-21 00:00:00                1980-01-06 00:00:00        +21504d
+
+    """
+  expect last_table(gps_model(), "2038-11-21", "2038-11-26") == """
+    10-bit counter: 1 wrap
+    Event  Tick  True time            Shown before         Shown                Jump    Correction
+    start  3072  2038-11-21 00:00:00                       1980-01-06 00:00:00          +21504d
+    wrap   3072  2038-11-21 00:00:00  1999-08-15 00:00:00  1980-01-06 00:00:00  -7161d  +21504d
+
+    """
+}
+
+test "a week counter starts March 2100 with February's tick, and then has its leap day" {
+  chip = Model { ..gps_model(), counter_widths: [16], calendar: :every_fourth_year }
+  expect last_table(chip, "2100-03-01", "2100-03-31") == """
+    16-bit counter: 0 wraps
+    Event     Tick  True time            Shown before  Shown                Jump  Correction
+    start     6269  2100-02-28 00:00:00                2100-02-28 00:00:00        0
+    leap day  6270  2100-03-07 00:00:00                2100-03-06 00:00:00        +1d
+
+    """
+  expect report(chip, span("2100-03-01", "2100-03-31"))
+    .contains("From        Correction\n2100-03-01  +1d\n\n")
+}
+
+test "ticks that miss midnight start with the last one of the day before" {
+  logger = Model {
+    ..unix_model(16),
+    epoch: day("2000-01-01"),
+    epoch_time: time.TimeOfDay { hour: 0, minute: 5, second: 0, ms: 0 },
+    tick: TickLength { seconds: 900 },
+  }
+
+  expect last_table(logger, "2027-01-01", "2027-01-01") == """
+    16-bit counter: 0 wraps
+    Event    Tick  True time            Shown before  Shown                Jump  Correction
+    start  946751  2026-12-31 23:50:00                2000-10-31 15:50:00        +9557d 08:00:00
+
+    """
+}
+
+test "a span that opens before the epoch starts at tick 0, unless it ends before it too" {
+  model = Model { ..gps_model(), epoch: day("2030-01-06") }
+  expect last_table(model, "2030-01-01", "2030-01-05")
+    == "10-bit counter: 0 wraps\nNo tick falls in the span.\n"
+  expect last_table(model, "2030-01-01", "2030-01-06") == """
+    10-bit counter: 0 wraps
+    Event  Tick  True time            Shown before  Shown                Jump  Correction
+    start     0  2030-01-06 00:00:00                2030-01-06 00:00:00        0
 
     """
 }

@@ -26,6 +26,11 @@ pub fn unix_model(width: Int, calendar: Calendar = :gregorian) -> Model {
   }
 }
 
+// Counts weeks from the GPS epoch, in 10 bits.
+pub fn gps_model() -> Model {
+  Model { ..unix_model(10), epoch: day("1980-01-06"), tick: TickLength { seconds: 7 * 86_400 } }
+}
+
 pub fn unix_counter(width: Int, calendar: Calendar = :gregorian) -> Counter {
   unix_model(width, calendar).counters()[0]
 }
