@@ -4,9 +4,9 @@ must only panic explicitly
 
 import unicode
 import ./calendar { Calendar }
-import ./counters { Counter, Reading }
+import ./counters { Counter, Reading, is_latest_tick }
 import ./events { Event, Events, Wrap, returns_to_zero, slips }
-import ./instants { Offset, date_from, nanoseconds_per_day }
+import ./instants { Instant, Offset, date_from, nanoseconds_per_day }
 import ./models { Model, TickLength }
 import ./spans { Span }
 import ./ticks { Tick }
@@ -129,6 +129,30 @@ fn render_counter<E>(counter: Counter, span: Span, add: fn([u8]) fails E) fails 
 
   claim if succeeds and all.first_reading() is not none { is_written(start_place) }
 
+  // Whenever an engineer reads the device during the span, a row is in force.
+  claim if succeeds {
+    every held: Tick {
+      if is_held_during(counter, span, held) {
+        any add_page(rows, _, _) returned _ {
+          any row in rows { row.reading().tick <= held }
+        }
+      }
+    }
+  }
+
+  // That row has the correction that the device needs then.
+  claim if succeeds {
+    every add_page(rows, _, _) returned _ {
+      every row in rows {
+        every held: Tick {
+          if is_held_during(counter, span, held) and row.is_in_force_at(held) {
+            row.corrects(counter, held)
+          }
+        }
+      }
+    }
+  }
+
   events = Events(counter, span)
   wraps = events.wrap_count()
   add("\n{counter.width}-bit counter: {wraps} {if wraps == 1 { "wrap" } else { "wraps" }}\n")
@@ -217,6 +241,33 @@ spec fn Row.is_true_of(self, events: Events) -> Bool {
   match self {
     :start(reading) => events.first_reading() == some(reading)
     :event(event) => events.covers(event.reading.tick) and event.is_true_of(events.counter)
+  }
+}
+
+spec fn Row.reading(self) -> Reading {
+  match self {
+    :start(reading) => reading
+    :event(event) => event.reading
+  }
+}
+
+// Whether a row's tick has come, and no later row's has.
+spec fn Row.is_in_force_at(self, tick: Tick) -> Bool {
+  @reading().tick <= tick and every later: Tick {
+    if @place() < later <= tick { not is_written(later) }
+  }
+}
+
+// Whether a row's correction is within a nanosecond of the one that's needed at a tick.
+spec fn Row.corrects(self, counter: Counter, tick: Tick) -> Bool {
+  drift = counter.reading(tick).correction.nanoseconds - @reading().correction.nanoseconds
+  -1 <= drift <= 1
+}
+
+// Whether the device holds a tick at some moment of the span.
+spec fn is_held_during(counter: Counter, span: Span, tick: Tick) -> Bool {
+  any moment: Instant {
+    span.start() <= moment < span.end() and is_latest_tick(counter.timebase, tick, moment)
   }
 }
 

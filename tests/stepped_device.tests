@@ -68,22 +68,27 @@ fn extra_days(model: Model, day: time.Date) -> Int {
 }
 
 fn counter_lines(model: Model, width: Int, span: Span) -> List<Text> {
+  opening = (span.first_day.day_number() - model.epoch.day_number()) * whole_day
   var rows = List<Text>(), tick = 0, count = 0, count_before = 0, extra_before = 0, wraps = 0
   while true_day(model, tick) <= span.last_day {
     extra = extra_days(model, true_day(model, tick))
     (is_wrap, is_leap_day) = (count < count_before, extra != extra_before)
-    if true_day(model, tick) >= span.first_day and (rows.is_empty() or is_wrap or is_leap_day) {
+
+    // The device holds this tick as the span opens if the next one comes later than that.
+    is_start = rows.is_empty() and elapsed(model, tick + 1) > opening
+    is_listed = true_day(model, tick) >= span.first_day and (is_wrap or is_leap_day)
+    if is_start or is_listed {
       when = "{tick} {time_text(model, :gregorian, tick)}"
       shown = time_text(model, model.calendar, count)
       correction = offset_text(elapsed(model, tick) - elapsed(model, count) + extra * whole_day)
-      if rows.is_empty() { rows.push("start {when} {shown} {correction}") }
-      if is_wrap {
+      if is_start { rows.push("start {when} {shown} {correction}") }
+      if is_listed and is_wrap {
         label = if is_leap_day { "wrap, leap day" } else { "wrap" }
         before = time_text(model, model.calendar, count_before)
         jump = offset_text(elapsed(model, count) - elapsed(model, count_before))
         rows.push("{label} {when} {before} {shown} {jump} {correction}")
         wraps += 1
-      } else if is_leap_day {
+      } else if is_listed {
         rows.push("leap day {when} {shown} {correction}")
       }
     }
@@ -92,7 +97,7 @@ fn counter_lines(model: Model, width: Int, span: Span) -> List<Text> {
     count = if count + 1 == i128(1) << width { 0 } else { count + 1 }
   }
 
-  if rows.is_empty() { rows.push("No tick falls in the span.") }
+  if span.last_day < model.epoch { rows.push("No tick falls in the span.") }
   ["{width}-bit counter: {wraps} wrap{if wraps == 1 { "" } else { "s" }}"] + rows
 }
 
@@ -170,7 +175,7 @@ test "a long table loses nothing between its pages" {
   check_reports([chip([1], date(2000, 1, 1), 7_000_000)], Span(date(2000, 1, 1), date(2510, 1, 1)))
 }
 
-test "every short span around 1 March 2100 has its own ticks' rows" {
+test "every short span around 1 March 2100 has its start and its own ticks' rows" {
   fleet = [chip([1, 2], date(2100, 2, 25), each(43_200, 86_400, 2 * 86_400, 3 * 86_400))]
   days = date(2100, 2, 24).through(date(2100, 3, 3))
   for first, first_day in days {
