@@ -40,6 +40,8 @@ wrap      4294967296  2106-02-07 06:28:16  2106-02-06 06:28:15  1970-01-01 00:00
 
 Add a row's correction to the shown time, **counting days on the device's own calendar**, until the next row. demo/main.stet rehearses a fleet of three models.
 
+The `start` row is the tick that the device holds as the span opens: the last one at or before 00:00:00 on the first day. So its true time can be before the span. If the span opens before the epoch, `start` is tick 0, and if it ends before the epoch too, the table only says "No tick falls in the span." A wrap or a leap day has its own row, after `start`, just when its tick is inside the span, and only those wraps are counted.
+
 A narrow, fast counter can wrap billions of times, and every wrap gets a row. The package has no limit of its own on that, and a caller's deadline doesn't stop it. So give the folder a size limit, as above.
 
 ## A model
@@ -84,7 +86,8 @@ A narrow, fast counter can wrap billions of times, and every wrap gets a row. Th
 - `wrap_count` is the number of those wraps, and each one jumps from the time of the counter's highest value back to the epoch.
 
 **Reports**
-- A report has a table for each counter, in order. If any tick falls in the span, the table starts with the first one. Then it has a row for each wrap and leap day, once and in order, and no others. Each row holds the right values for its tick.
+- A report has a table for each counter, in order. Unless the span ends before the epoch, the table starts with the last tick at or before the span's opening, or with tick 0 if that comes later. Then it has a row for each wrap and leap day whose tick is inside the span, once and in order, and no others. Each row holds the right values for its tick.
+- At every moment of the span from the epoch on, a counter's table has a row in force. That row's correction is the one for the tick that the device holds then, to within a nanosecond.
 - For a chip that leaps every fourth year, the list behind the calendar's table is worked out for the span's days from the epoch on, and gives the right correction for each of them.
 - If `write_reports` succeeds, it has made one save for each model, under that model's name, and laid out that model's report during it. No save failed, and no two names clash.
 - It fails with an `io.Error` only if a save failed, and it starts no save after that.
@@ -99,7 +102,7 @@ They follow a counter's rows until a page of them is turned into text, and the c
 They rely on std and unicode, to keep a save inside the folder, to make it whole or not at all, and to say which names differ only in case or in how an accent was typed.
 
 ## What's only tested
-- **The text of a report,** which includes its heading, its labels, and each printed date and correction. tests/stepped_device.tests compares saved reports, line by line, with those of a device that's stepped one tick at a time on std's dates. Spacing and pages are tested on fixed reports.
+- **The text of a report,** which includes its heading, its labels, and each printed count of wraps, date and correction. tests/stepped_device.tests compares saved reports, line by line, with those of a device that's stepped one tick at a time on std's dates. Spacing and pages are tested on fixed reports.
 - **Names and messages:** that a file's name keeps a model's other characters and loses those that are unsafe to print, that a pair of models is refused just when a disk that ignores case would give them one file, and what each refusal says.
 - **The disk.** Tests show that reports are saved on a disk that works. Simulations test that no report is left half written when the disk fails, or when rehearsals share a folder. test/real_disk.sh tries links that lead out of the folder, a long name, and a report of nearly a million wraps.
 

@@ -8,6 +8,7 @@ import ./counters { Counter, Reading, is_latest_tick }
 import ./events { Event, Events, Wrap, returns_to_zero, slips }
 import ./instants { Instant, Offset, date_from, nanoseconds_per_day }
 import ./models { Model, TickLength }
+import ./proved { correction_changes_only_at_events }
 import ./spans { Span }
 import ./ticks { Tick }
 
@@ -102,15 +103,35 @@ fn calendar_section(model: Model, span: Span) -> Text {
     """
 }
 
-// A counter's table has a row for the span's first tick, and then one for each event.
+// A counter's table has a row for what the device holds as the span opens, and then one for each
+// event.
 type Row = start(Reading) | event(Event)
+
+// Returns the reading that the device holds as the span opens, whose tick may be from before the
+// span. If the span opens before the epoch it's tick 0's, and if it ends before then there's none.
+fn start_reading(counter: Counter, span: Span) -> Reading? {
+  claim (result is none) == (span.end() <= counter.timebase.epoch)
+  claim if result is some(start) {
+    start == counter.reading(start.tick)
+      and if span.start() < counter.timebase.epoch {
+        start.tick == 0
+      } else {
+        is_latest_tick(counter.timebase, start.tick, span.start())
+      }
+  }
+
+  if span.end() <= counter.timebase.epoch { return none }
+  opening = max(span.start(), counter.timebase.epoch)
+  next_tick = counter.timebase.first_tick_from(opening + 1)
+  counter.reading(next_tick - 1)
+}
 
 fn render_counter<E>(counter: Counter, span: Span, add: fn([u8]) fails E) fails E {
   spec all = Events(counter, span)
 
   // Every row that's written is true, and comes after all the others, so none is repeated.
   claim before add_page(rows, _, _) {
-    every row in rows { row.is_true_of(all) }
+    every row in rows { row.is_true_of(counter, span) }
   }
 
   claim before add_page(rows, _, _) {
@@ -127,7 +148,7 @@ fn render_counter<E>(counter: Counter, span: Span, add: fn([u8]) fails E) fails 
     }
   }
 
-  claim if succeeds and all.first_reading() is not none { is_written(start_place) }
+  claim if succeeds and counter.timebase.epoch < span.end() { is_written(start_place) }
 
   // Whenever an engineer reads the device during the span, a row is in force.
   claim if succeeds {
@@ -156,12 +177,17 @@ fn render_counter<E>(counter: Counter, span: Span, add: fn([u8]) fails E) fails 
   events = Events(counter, span)
   wraps = events.wrap_count()
   add("\n{counter.width}-bit counter: {wraps} {if wraps == 1 { "wrap" } else { "wraps" }}\n")
-  start = events.first_reading() else return add("No tick falls in the span.\n")
+  start = start_reading(counter, span) else return add("No tick falls in the span.\n")
 
   var page: List<Row> = [:start(start)]
   for event in events {
     invariant every tick: Tick {
       if _rest.covers(tick) { all.covers(tick) }
+    }
+
+    invariant every row in page { row.is_true_of(counter, span) }
+    invariant every add_page(rows, _, _) returned _ {
+      every row in rows { row.is_true_of(counter, span) }
     }
 
     // The page stands between the rows that are written and the events that are still to come.
@@ -191,6 +217,16 @@ fn render_counter<E>(counter: Counter, span: Span, add: fn([u8]) fails E) fails 
   }
 
   add_page(page, "", add)
+
+  prove every add_page(rows, _, _) returned _ {
+    every row in rows { row.is_true_of(counter, span) }
+  }
+
+  prove any add_page(rows, _, _) returned _ {
+    any row in rows { row.reading().tick == start.tick }
+  }
+
+  proof rows_cover_span(counter, span)
 }
 
 // The proofs about a table follow its rows as far as this function.
@@ -237,10 +273,10 @@ spec fn Row.place(self) -> Int {
 
 const start_place = -1
 
-spec fn Row.is_true_of(self, events: Events) -> Bool {
+spec fn Row.is_true_of(self, counter: Counter, span: Span) -> Bool {
   match self {
-    :start(reading) => events.first_reading() == some(reading)
-    :event(event) => events.covers(event.reading.tick) and event.is_true_of(events.counter)
+    :start(reading) => start_reading(counter, span) == some(reading)
+    :event(event) => Events(counter, span).covers(event.reading.tick) and event.is_true_of(counter)
   }
 }
 
@@ -283,5 +319,38 @@ spec fn is_written(place: Int) -> Bool {
 spec fn is_written_before(place: Int) -> Bool {
   every add_page(rows, _, _) returned _ {
     every row in rows { row.place() < place }
+  }
+}
+
+// The start comes no later than any tick that's held during the span, and a row's correction only
+// goes out of date at an event inside the span.
+proof fn rows_cover_span(counter: Counter, span: Span) {
+  claim every held: Tick {
+    if is_held_during(counter, span, held) {
+      start_reading(counter, span) is some(start) and start.tick <= held
+    }
+  }
+
+  claim every row: Row {
+    every held: Tick {
+      if row.is_true_of(counter, span)
+          and is_held_during(counter, span, held)
+          and row.reading().tick <= held
+          and not row.corrects(counter, held) {
+        any tick: Tick {
+          row.place() < tick <= held
+            and Events(counter, span).covers(tick)
+            and (returns_to_zero(counter, tick) or slips(counter, tick))
+        }
+      }
+    }
+  } by {
+    if row.reading().tick <= held and every tick: Tick {
+      if row.reading().tick < tick <= held {
+        not returns_to_zero(counter, tick) and not slips(counter, tick)
+      }
+    } {
+      correction_changes_only_at_events(counter, row.reading().tick, held)
+    }
   }
 }
