@@ -1,5 +1,5 @@
 # rollover
-Shows, ahead of time, what a metering device's clock will display when its counters wrap. Give it a list of models, a span of days and a folder. It writes one report for each model, with every wrap, the jump that's shown and the correction to apply. A chip that treats every fourth year as a leap year needs one more day from 1 March 2100, and its report says so.
+Shows, ahead of time, what a metering device's clock will display when its counters wrap. Give it a list of models, a span of days and a folder. It writes one report for each model, with every wrap, the jump that's shown and the correction to apply. A chip that treats every fourth year as a leap year needs one more day from 1 March 2100, and its report says so. That day is on top of any correction for wraps.
 
 ## Using it
 Add the package with `stet add DIR fleet/rollover`, and put `may use files` below its entry in package.stet. This program also needs `may edit reports` in its own limits.
@@ -42,18 +42,20 @@ Add a row's correction to the shown time, **counting days on the device's own ca
 
 The `start` row is the tick that the device holds as the span opens: the last one at or before 00:00:00 on the first day. So its true time can be before the span. If the span opens before the epoch, `start` is tick 0, and if it ends before the epoch too, the table only says "No tick falls in the span." A wrap or a leap day has its own row, after `start`, just when its tick is inside the span, and only those wraps are counted.
 
+If a tick isn't a whole number of nanoseconds, a row's correction may be a nanosecond out at later ticks. That can cross midnight: a count of sixtieths of a second from 1970 is corrected to 1972-12-31 23:59:59.999999999 as 1973 begins. A tick's own correction, which `counter.reading(tick)` gives, is exact.
+
 A narrow, fast counter can wrap billions of times, and every wrap gets a row. The package has no limit of its own on that, and a caller's deadline doesn't stop it. So give the folder a size limit, as above.
 
 ## A model
 | Field | What it holds |
 |-|-|
 | `name` | Anything but a blank. The report is NAME.txt, with `_` for a leading dot, a character that's unsafe to print or any of `/\:*?"<>\|`. NAME is cut short if it's over 251 bytes. |
-| `counter_widths` | One or more widths, of 1 to 64 bits. Each is a counter of its own. |
+| `counter_widths` | One or more widths, of 1 to 64 bits. Each is a counter of its own, which counts every tick and doesn't carry into another. |
 | `epoch`, `epoch_time` | When the counters held zero, in UTC. The time is midnight if it's left out. |
-| `tick` | 1 to 100,000,000 `seconds`, `divided_by` 1 to 1,000,000,000. A watch crystal is `TickLength { seconds: 1, divided_by: 32_768 }`. |
+| `tick` | 1 to 100,000,000 `seconds`, `divided_by` 1 to 1,000,000,000. A watch crystal is `TickLength { seconds: 1, divided_by: 32_768 }`. A tick can't be under a nanosecond, as that of NTP's 64-bit stamp is. |
 | `calendar` | `:gregorian` or `:every_fourth_year`. The second needs an epoch from 1 March 1900 to 28 February 2100. |
 
-`write_reports` returns the files' names. It fails with `InvalidModel`, or with `NameClash` if two models would share a file, before it writes anything. If a save fails, it stops with that `io.Error`. `Span` fails with `BackwardSpan` if its last day is before its first.
+`write_reports` returns the files' names. It fails with `InvalidModel`, or with `NameClash` if two models would share a file, before it writes anything. So one such model stops its whole fleet. Files aren't numbered, so rename one of a pair such as "EM/B" and "EM_B", or "mW-1" and "MW-1". If a save fails, it stops with that `io.Error`. `Span` fails with `BackwardSpan` if its last day is before its first.
 
 ## The numbers behind a report
 `model.counters()` returns a `Counter` for each width.
