@@ -1,7 +1,7 @@
 # Notes
 
 ## Open questions
-- **Will reports be written or opened on Windows?** It reserves names such as AUX, CON and COM1, and a model that's called one of those gets AUX.txt and so on. That hasn't been tried on Windows. The alternative is to add `_` to those names on every system.
+- **Should any other names get the `_` for Windows?** It goes on just the names that the owner listed: CON, PRN, AUX, NUL, COM1 to COM9 and LPT1 to LPT9. Windows also takes COM and LPT with a superscript ¹, ² or ³ for devices, and CONIN$ and CONOUT$. Those keep their names, since the owner asked that no other file name change. The alternative is to add them to the list.
 
 ## Rules that must always hold
 1. Converting a counter to a date and back gives the same counter, for every value below the limit of its width.
@@ -12,6 +12,7 @@
 6. Each model gets a report of its own, and no report is left half written.
 7. At every moment of the span from the epoch on, a counter's table has a row in force, and that row's correction is the one that the device needs then, to within a nanosecond.
 8. A wrap is listed and counted only if its tick is inside the span.
+9. No report gets a file name that Windows reserves, on any system.
 
 ## Other rules
 - A chip that leaps every fourth year is refused, and its fleet with it, unless its epoch is from 1 March 1900 to 28 February 2100.
@@ -29,5 +30,7 @@
 - `Events.first_reading` is the first tick inside the span, so it may be later than a table's `start` row, or be none.
 - A table in a report repeats its headings after every 1,000 rows.
 - Two models' file names clash if they differ only in case, or in how an accent was typed, since some disks would treat them as one file.
+- Whether Windows reserves a name is judged after its characters are replaced and it's cut short. So "AUX", 300 spaces and "x" gets the `_`, since the cut leaves only spaces after AUX.
+- Names are compared for a clash with their `_` for Windows, so "AUX" clashes with "_aux".
 - A symbolic link or a folder that has a report's name isn't replaced. That save fails, even if the link stays inside the granted folder.
 - Reports of models that aren't in the fleet are left in the folder.
