@@ -1,7 +1,7 @@
 # Notes
 
 ## Open questions
-- **Should any other names get the `_` for Windows?** It goes on just the names that the owner listed: CON, PRN, AUX, NUL, COM1 to COM9 and LPT1 to LPT9. Windows also takes COM and LPT with a superscript ¹, ² or ³ for devices, and CONIN$ and CONOUT$. Those keep their names, since the owner asked that no other file name change. The alternative is to add them to the list.
+- **Should any other names get the `_` for Windows?** It goes on just the names that the owner listed: CON, PRN, AUX, NUL, COM1 to COM9 and LPT1 to LPT9. Windows can also take COM or LPT with a superscript ¹, ² or ³ for a device, and CONIN$ or CONOUT$, though that hasn't been tried. Those keep their names, since the owner asked that no other file name change. The alternative is to add them to the list.
 
 ## Rules that must always hold
 1. Converting a counter to a date and back gives the same counter, for every value below the limit of its width.
@@ -12,7 +12,7 @@
 6. Each model gets a report of its own, and no report is left half written.
 7. At every moment of the span from the epoch on, a counter's table has a row in force, and that row's correction is the one that the device needs then, to within a nanosecond.
 8. A wrap is listed and counted only if its tick is inside the span.
-9. No report gets a file name that Windows reserves, on any system.
+9. No report gets a file name that Windows reserves, by the owner's list, on any system.
 
 ## Other rules
 - A chip that leaps every fourth year is refused, and its fleet with it, unless its epoch is from 1 March 1900 to 28 February 2100.

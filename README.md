@@ -49,11 +49,13 @@ A narrow, fast counter can wrap billions of times, and every wrap gets a row. Th
 ## A model
 | Field | What it holds |
 |-|-|
-| `name` | Anything but a blank. The report is NAME.txt, with `_` for a leading dot, a character that's unsafe to print or any of `/\:*?"<>\|`. NAME is cut short if it's over 251 bytes. |
+| `name` | Anything but a blank. The report is NAME.txt, with `_` for a leading dot, a character that's unsafe to print or any of `/\:*?"<>\|`. A name that Windows reserves gets `_` in front, as below. NAME is cut short if it's over 251 bytes, counting that `_`. |
 | `counter_widths` | One or more widths, of 1 to 64 bits. Each is a counter of its own, which counts every tick and doesn't carry into another. |
 | `epoch`, `epoch_time` | When the counters held zero, in UTC. The time is midnight if it's left out. |
 | `tick` | 1 to 100,000,000 `seconds`, `divided_by` 1 to 1,000,000,000. A watch crystal is `TickLength { seconds: 1, divided_by: 32_768 }`. A tick can't be under a nanosecond, as that of NTP's 64-bit stamp is. |
 | `calendar` | `:gregorian` or `:every_fourth_year`. The second needs an epoch from 1 March 1900 to 28 February 2100. |
+
+So that reports can be copied to Windows, a file's name gets `_` in front if the part before its first dot, less any spaces at its end, is CON, PRN, AUX, NUL, COM1 to COM9 or LPT1 to LPT9, in any case. That happens on every system. The model "AUX" gets _AUX.txt, and its heading still says AUX.
 
 `write_reports` returns the files' names. It fails with `InvalidModel`, or with `NameClash` if two models would share a file, before it writes anything. So one such model stops its whole fleet. Files aren't numbered, so rename one of a pair such as "EM/B" and "EM_B", or "mW-1" and "MW-1". If a save fails, it stops with that `io.Error`. `Span` fails with `BackwardSpan` if its last day is before its first.
 
@@ -95,6 +97,7 @@ A narrow, fast counter can wrap billions of times, and every wrap gets a row. Th
 - It fails with an `io.Error` only if a save failed, and it starts no save after that.
 - A fleet that's refused is refused before any save. It's called invalid only if a model is outside the limits, and fails with `NameClash` only if two file names clash.
 - `write_reports` touches files only by saving through a granted folder, under a name with none of `/\:*?"<>|`. A name has at most 255 bytes, and doesn't start with a dot.
+- No report is saved under a name that's on the list above for Windows.
 
 None of the package's own arithmetic overflows.
 
@@ -105,7 +108,7 @@ They rely on std and unicode, to keep a save inside the folder, to make it whole
 
 ## What's only tested
 - **The text of a report,** which includes its heading, its labels, and each printed count of wraps, date and correction. tests/stepped_device.tests compares saved reports, line by line, with those of a device that's stepped one tick at a time on std's dates. Spacing and pages are tested on fixed reports.
-- **Names and messages:** that a file's name keeps a model's other characters and loses those that are unsafe to print, that a pair of models is refused just when a disk that ignores case would give them one file, and what each refusal says.
-- **The disk.** Tests show that reports are saved on a disk that works. Simulations test that no report is left half written when the disk fails, or when rehearsals share a folder. test/real_disk.sh tries links that lead out of the folder, a long name, and a report of nearly a million wraps.
+- **Names and messages:** that a file's name keeps a model's other characters and loses those that are unsafe to print, that the `_` for Windows goes in front of the listed names and no others, that a pair of models is refused just when a disk that ignores case would give them one file, and what each refusal says.
+- **The disk.** Tests show that reports are saved on a disk that works. Simulations test that no report is left half written when the disk fails, or when rehearsals share a folder. test/real_disk.sh tries links that lead out of the folder, a long name, and a report of nearly a million wraps. Nothing has been run on Windows.
 
 That a value is below its counter's limit is checked on every call of `shown_time`.

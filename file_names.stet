@@ -54,6 +54,7 @@ pub fn for_fleet(fleet: [Model]) -> List<Text> fails NameClash {
 pub fn file_name(model_name: Str) -> Text {
   claim is_plain_name(result) and result.ends_with(".txt") and result.size <= 255
   claim if model_name.size > 0 { result[0] != '.' }
+  claim not is_reserved_by_windows(result)
 
   var name = ""
   for c in model_name.chars {
@@ -67,13 +68,43 @@ pub fn file_name(model_name: Str) -> Text {
     name.push_char(if is_reserved or is_hidden or c.is_unsafe_to_print() { '_' } else { c })
   }
 
+  // The name is judged once it's cut short, since that can leave only spaces after a device's name.
+  file = with_extension(name)
+  if is_windows_device(file) { with_extension("_" + name) } else { file }
+}
+
+fn with_extension(name: Str) -> Text {
   name.first_bytes(max_name_bytes - extension.size) + extension
+}
+
+// Whether Windows takes a file's name for a device's, as it does whatever follows the first dot.
+fn is_windows_device(file: Str) -> Bool {
+  match file.cut('.').0.trim_end_chars(" ").upper_ascii().bytes {
+    ['C', 'O', 'N'] | ['P', 'R', 'N'] | ['A', 'U', 'X'] | ['N', 'U', 'L'] => true
+    ['C', 'O', 'M', '1'..='9'] | ['L', 'P', 'T', '1'..='9'] => true
+    else => false
+  }
 }
 
 // Whether a name is free of the ASCII characters that make a path, or that some disk refuses.
 pub spec fn is_plain_name(name: Str) -> Bool {
   every byte in name.bytes {
     byte >= ' ' and byte is not ('/' | '\\' | ':' | '*' | '?' | '"' | '<' | '>' | '|')
+  }
+}
+
+// Whether a name is one of Windows's devices in any case, then any spaces, and then a dot.
+pub spec fn is_reserved_by_windows(name: Str) -> Bool {
+  any dot in 3..name.size {
+    letters = [name[0].upper_ascii(), name[1].upper_ascii(), name[2].upper_ascii()]
+    is_device = letters == "CON".bytes
+      or letters == "PRN".bytes
+      or letters == "AUX".bytes
+      or letters == "NUL".bytes
+    is_port = (letters == "COM".bytes or letters == "LPT".bytes) and '1' <= name[3] <= '9'
+    name[dot] == '.'
+      and (is_device or is_port)
+      and every i in (if is_port { 4 } else { 3 })..dot { name[i] == ' ' }
   }
 }
 

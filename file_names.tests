@@ -10,6 +10,70 @@ test file_name {
   "a\u{85}b\u{202e}c" => "a_b_c.txt"
 }
 
+test file_name {
+  "AUX"    => "_AUX.txt"
+  "com1"   => "_com1.txt"
+  "Nul.v2" => "_Nul.v2.txt"
+  "CON .b" => "_CON .b.txt"
+  "COM10"  => "COM10.txt"
+  "COM0"   => "COM0.txt"
+  "AUX-2"  => "AUX-2.txt"
+}
+
+const devices = "CON PRN AUX NUL COM1 COM2 COM3 COM4 COM5 COM6 COM7 COM8 COM9 "
+  + "LPT1 LPT2 LPT3 LPT4 LPT5 LPT6 LPT7 LPT8 LPT9"
+
+test "each of Windows's devices gets a _, in any case, before spaces or a dot" {
+  for device in devices.words() {
+    for lower_bits in 0..8 {
+      var name = ""
+      for i, byte in device.bytes {
+        name.push_char(Char(if (lower_bits >> i) % 2 == 1 { byte.lower_ascii() } else { byte }))
+      }
+
+      for ending in ["", " ", "   ", ".", ".a.b", "  .é"] {
+        expect file_name(name + ending) == "_{name}{ending}.txt"
+      }
+    }
+  }
+}
+
+test "a name that only resembles a device's is left alone" {
+  for device in devices.words() {
+    for (before, after) in [
+      (" ", ""),
+      ("_", ""),
+      ("a.", ""),
+      ("", "0"),
+      ("", " b"),
+      ("", "\u{a0}"),
+    ] {
+      expect file_name(before + device + after) == "{before}{device}{after}.txt"
+    }
+  }
+
+  for name in ["CO", "COM", "LPT", "LPT0", "COM 1", "COMA", "AUX1", "A UX", "COM¹", "CONIN$"] {
+    expect file_name(name) == "{name}.txt"
+  }
+}
+
+test "a device's name is judged after the replacements" {
+  expect file_name(each("AUX\t", "AUX:")) == "AUX_.txt"
+  expect file_name(".AUX") == "_AUX.txt"
+  expect file_name("AUX.a/b") == "_AUX.a_b.txt"
+}
+
+test "the _ for Windows counts toward the limit on a name's length" {
+  expect file_name("AUX." + "a".repeat(each(246, 247, 5000))) == "_AUX." + "a".repeat(246) + ".txt"
+  expect file_name("AUX.a" + "電".repeat(82)) == "_AUX.a" + "電".repeat(81) + ".txt"
+}
+
+test "a name that's cut short to a device's gets the _ too" {
+  spaced = "AUX" + " ".repeat(247)
+  expect file_name(spaced + each(" x", "電")) == "_{spaced}.txt"
+  expect file_name(spaced + "x") == "{spaced}x.txt"
+}
+
 test "an ASCII character is kept unless README.md says that it's replaced" {
   for code in 0..128 {
     c = Char(u8(code))

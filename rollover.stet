@@ -29,6 +29,7 @@ pub fn write_reports(folder: grants.Writable, fleet: [Model], span: Span) -> Lis
     fails InvalidModel | NameClash | io.Error uses files {
   claim never uses files except [grants.Writable.save_with]
   claim before grants.Writable.save_with(_, name, _) { file_names.is_plain_name(name) }
+  claim before grants.Writable.save_with(_, name, _) { not file_names.is_reserved_by_windows(name) }
 
   // The models take turns, and each one's save has its own name and its own report.
   claim before grants.Writable.save_with(_, name, _) {

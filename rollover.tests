@@ -62,6 +62,21 @@ test "nothing is written if two reports would share a file" {
   expect Fs.files.is_empty()
 }
 
+test "a model that's named after a Windows device gets a _ on its file, but not in its heading" {
+  expect write_reports(grants.fake_folder(), [named("AUX")], century()) == ["_AUX.txt"]
+  expect Fs.files.keys() == ["_AUX.txt"] and saved("_AUX.txt").contains("Model     AUX\n")
+}
+
+test "nothing is written if the _ for Windows makes two names clash" {
+  fleet = [named("AUX"), named("_aux")]
+  expect write_reports(grants.fake_folder(), fleet, century()) fails NameClash {
+    first: "AUX",
+    second: "_aux",
+  }
+
+  expect Fs.files.is_empty()
+}
+
 test "a space at the start of a name sets it apart, as it does on a disk" {
   Fs.ignores_case = true
   spaced = each(" EM", "\u{a0}EM", "\u{3000}EM")
