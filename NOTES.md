@@ -1,7 +1,7 @@
 # Notes
 
 ## Open questions
-- **Should any other names get the `_` for Windows?** It goes on just the names that the owner listed: CON, PRN, AUX, NUL, COM1 to COM9 and LPT1 to LPT9. Windows can also take COM or LPT with a superscript ¹, ² or ³ for a device, and CONIN$ or CONOUT$, though that hasn't been tried. Those keep their names, since the owner asked that no other file name change. The alternative is to add them to the list.
+None.
 
 ## Rules that must always hold
 1. Converting a counter to a date and back gives the same counter, for every value below the limit of its width, whether it's signed or not.
@@ -35,6 +35,7 @@
 - `Events.first_reading` is the first tick inside the span, so it may be later than a table's `start` row, or be none.
 - A table in a report repeats its headings after every 1,000 rows.
 - Two models' file names clash if they differ only in case, or in how an accent was typed, since some disks would treat them as one file.
+- Only the names on the owner's list get the `_` for Windows.
 - Whether Windows reserves a name is judged after its characters are replaced and it's cut short. So "AUX", 300 spaces and "x" gets the `_`, since the cut leaves only spaces after AUX.
 - Names are compared for a clash with their `_` for Windows, so "AUX" clashes with "_aux".
 - A symbolic link or a folder that has a report's name isn't replaced. That save fails, even if the link stays inside the granted folder.

@@ -55,7 +55,7 @@ A narrow, fast counter can wrap billions of times, and every wrap gets a row. Th
 | `tick` | 1 to 100,000,000 `seconds`, `divided_by` 1 to 1,000,000,000. A watch crystal is `TickLength { seconds: 1, divided_by: 32_768 }`. A tick can't be under a nanosecond, as that of NTP's 64-bit stamp is. |
 | `calendar` | `:gregorian` or `:every_fourth_year`. The second needs an epoch from 1 March 1900 to 28 February 2100. |
 
-So that reports can be copied to Windows, a file's name gets `_` in front if the part before its first dot, less any spaces at its end, is CON, PRN, AUX, NUL, COM1 to COM9 or LPT1 to LPT9, in any case. That happens on every system. The model "AUX" gets _AUX.txt, and its heading still says AUX.
+So that reports can be copied to Windows, a file's name gets `_` in front if the part before its first dot, less any spaces at its end, is CON, PRN, AUX, NUL, COM1 to COM9 or LPT1 to LPT9, in any case. That happens on every system. The model "AUX" gets _AUX.txt, and its heading still says AUX. The list is a limit: Windows may also take COM¹ to COM³, LPT¹ to LPT³, CONIN$ and CONOUT$ for devices, but those keep their names, so rename such a model if its report has to go there.
 
 `write_reports` returns the files' names. It fails with `InvalidModel`, or with `NameClash` if two models would share a file, before it writes anything. So one such model stops its whole fleet. Files aren't numbered, so rename one of a pair such as "EM/B" and "EM_B", or "mW-1" and "MW-1". If a save fails, it stops with that `io.Error`. `Span` fails with `BackwardSpan` if its last day is before its first.
 
