@@ -1,7 +1,7 @@
 // Numbers the days of the true calendar, and of the simpler one that many clock chips use.
 //
 // std's dates end in 9999, which a 38-bit count of seconds outlasts, and they have no 29 February
-// 2100. So this module has dates of its own.
+// 2100. So this module has dates of its own. Their years go on back through 0 to -1.
 
 must only panic explicitly
 
@@ -10,14 +10,15 @@ pub type Calendar = gregorian | every_fourth_year
 
 // The ranges of Year and DayNumber are wide enough for the widest counter with the longest tick.
 const max_year: i128 = 2_000_000_000_000_000_000_000
+const max_day_number: i128 = 720_000_000_000_000_000_000_000
 
-pub type Year = i128 where 0 <= it <= max_year
+pub type Year = i128 where -max_year <= it <= max_year
 pub type Month = Int where 1 <= it <= 12
 pub type Day = Int where 1 <= it <= 31
 
 // A count of days from 1 January of the true year 0. Both calendars give a date the same number
 // from March 1900 to February 2100.
-pub type DayNumber = i128 where 0 <= it <= 720_000_000_000_000_000_000_000
+pub type DayNumber = i128 where -max_day_number <= it <= max_day_number
 
 // A date as a clock writes it. Whether there is such a day depends on the calendar.
 pub data Date { year: Year, month: Month, day: Day }
@@ -26,7 +27,8 @@ pub Date is Ordered
 
 pub Date is Shown {
   fn text(self) -> Text {
-    "{@year.text().pad_start(4, '0')}-{@month.zero_pad(2)}-{@day.zero_pad(2)}"
+    sign = if @year < 0 { "-" } else { "" }
+    "{sign}{@year.abs().text().pad_start(4, '0')}-{@month.zero_pad(2)}-{@day.zero_pad(2)}"
   }
 }
 
@@ -88,7 +90,7 @@ pub fn Calendar.next_slip_after(self, true_date: Date) -> Date? {
 
   if self is :gregorian { return none }
   is_before_march_of_century = true_date.year % 100 == 0 and true_date.month < 3
-  century = true_date.year / 100 + if is_before_march_of_century { 0 } else { 1 }
+  century = true_date.year.floor_div(100) + if is_before_march_of_century { 0 } else { 1 }
   first_of_march(100 * if century % 4 == 0 { century + 1 } else { century })
 }
 
@@ -97,7 +99,7 @@ internal data Period { from: Date, days_behind: i128 }
 
 // Splits the true dates from `first` to `last` at each one where this calendar slips.
 internal fn Calendar.periods(self, first: Date, last: Date) -> List<Period> {
-  proved require Calendar.gregorian.has(first), first <= last, last.year <= 9999
+  proved require Calendar.gregorian.has(first), first <= last, 0 <= first.year, last.year <= 9999
   claim terminates
   claim result.size > 0 and result[0].from == first
   claim every period in result {
@@ -140,13 +142,17 @@ internal fn Calendar.periods(self, first: Date, last: Date) -> List<Period> {
 
 pub fn first_of_march(year: Year) -> Date { Date { year, month: 3, day: 1 } }
 
+// A shift divides by 4 and rounds down, and is quicker than `floor_div` on 128 bits.
 fn Calendar.new_years_day(self, year: Year) -> i128 {
   skipped_leap_days = match self {
-    :gregorian => (year + 99) / 100 - (year + 399) / 400
+    :gregorian => {
+      centuries = (year + 99).floor_div(100)
+      centuries - ((centuries + 3) >> 2)
+    }
     :every_fourth_year => leap_days_skipped_by_1900
   }
 
-  365 * year + (year + 3) / 4 - skipped_leap_days
+  365 * year + ((year + 3) >> 2) - skipped_leap_days
 }
 
 fn Calendar.year_of(self, day_number: DayNumber) -> Year {
@@ -154,8 +160,8 @@ fn Calendar.year_of(self, day_number: DayNumber) -> Year {
 
   // Dividing by the length of an average year is never more than a year out.
   estimate: Year = match self {
-    :gregorian => day_number * 400 / 146_097
-    :every_fourth_year => (day_number + leap_days_skipped_by_1900) * 4 / 1461
+    :gregorian => (day_number * 400).floor_div(146_097)
+    :every_fourth_year => ((day_number + leap_days_skipped_by_1900) * 4).floor_div(1461)
   }
 
   if day_number < @new_years_day(estimate) { return estimate - 1 }

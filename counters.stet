@@ -115,13 +115,15 @@ pub fn Counter.reading(self, tick: Tick) -> Reading {
 // is out of range.
 pub fn Counter.correct(self, shown: DateTime, correction: Offset) -> DateTime? {
   spec corrected = instant_of(@calendar, shown) + correction.nanoseconds
-  claim (result is not none) == (@calendar.has(shown.date) and Instant.of(corrected) is not none)
+  claim (result is not none)
+    == (@calendar.has(shown.date) and corrected >= 0 and Instant.of(corrected) is not none)
   claim if result is some(time) {
     @calendar.has(time.date) and instant_of(@calendar, time) == corrected
   }
 
   if not @calendar.has(shown.date) { return none }
   sum = try instant_of(@calendar, shown).checked_add(correction.nanoseconds)
+  if sum < 0 { return none }
   time_at(@calendar, try Instant.of(sum))
 }
 

@@ -92,3 +92,8 @@ test "a correction can't lead out of the calendar" {
   expect unix_counter(32).correct(midnight(2000, 1, 1), Offset { nanoseconds }) is none
   expect unix_counter(32).correct(midnight(2100, 2, 29), Offset { nanoseconds: 0 }) is none
 }
+
+test "an unsigned counter's time can't be corrected to before the year 0" {
+  expect unix_counter(32).correct(midnight(0, 1, 1), Offset { nanoseconds: 0 }) == midnight(0, 1, 1)
+  expect unix_counter(32).correct(midnight(0, 1, 1), Offset { nanoseconds: -1 }) is none
+}

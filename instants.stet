@@ -8,11 +8,13 @@ import ./calendar { Calendar, Date }
 pub const nanoseconds_per_second = 1_000_000_000
 pub const nanoseconds_per_day = 86_400 * nanoseconds_per_second
 
-// Nanoseconds from the start of the true year 0, with no leap seconds.
-pub type Instant = i128 where 0 <= it <= 50_000_000_000_000_000_000_000_000_000_000_000_000
+const max_instant: i128 = 50_000_000_000_000_000_000_000_000_000_000_000_000
+
+// Nanoseconds from the start of the true year 0, with no leap seconds. It's negative before then.
+pub type Instant = i128 where -max_instant <= it <= max_instant
 
 // An instant in the years 0 to 10,000, as any that a caller names by one of std's dates is.
-pub type NearInstant = Instant where it <= 316_000_000_000_000_000_000
+pub type NearInstant = Instant where 0 <= it <= 316_000_000_000_000_000_000
 
 pub type NanosecondOfDay = Int where 0 <= it < nanoseconds_per_day
 
@@ -42,10 +44,8 @@ pub Offset is Shown {
 pub fn time_at(calendar: Calendar, instant: Instant) -> DateTime {
   claim calendar.has(result.date) and instant_of(calendar, result) == instant
 
-  DateTime {
-    date: calendar.date_of(instant / nanoseconds_per_day),
-    nanosecond: Int(instant % nanoseconds_per_day),
-  }
+  day = instant.floor_div(nanoseconds_per_day)
+  DateTime { date: calendar.date_of(day), nanosecond: Int(instant - day * nanoseconds_per_day) }
 }
 
 pub fn instant_of(calendar: Calendar, shown: DateTime) -> i128 {

@@ -21,3 +21,8 @@ test "a time is written with only the decimal places that it needs" {
 test "the start of a day is where std puts it" (day: time.Date) {
   expect start_of(day) == (i128(day.start_of_day().ms()) - time.min_millis) * 1_000_000
 }
+
+test "the instant before the year 0 is the last of the year -1" {
+  expect "{time_at(:gregorian, -1)}" == "-0001-12-31 23:59:59.999999999"
+  expect "{time_at(:gregorian, -nanoseconds_per_day)}" == "-0001-12-31 00:00:00"
+}
