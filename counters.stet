@@ -4,15 +4,18 @@ must only panic explicitly
 
 import ./calendar { Calendar, first_of_march, numbers_follow_dates }
 import ./instants { DateTime, Instant, Offset, instant_of, nanoseconds_per_day, time_at }
-import ./ticks { Tick, Timebase, later_ticks_come_later, max_tick }
+import ./ticks { SignedTick, Tick, Timebase, later_ticks_come_later, max_tick }
 
 pub const max_width = 64
 
 pub type Width = Int where 1 <= it <= max_width
 
-// One of a device's counters. It holds zero at the epoch, and goes up by one on each tick.
+// One of a device's counters. It holds zero at the epoch, and goes up by one on each tick. Its
+// value, or count, is always its bits. If it's signed, the upper half of those stand for negative
+// numbers.
 pub type Counter {
   pub readonly width: Width,
+  pub readonly is_signed: Bool,
   pub readonly calendar: Calendar,
   internal readonly timebase: Timebase,
 }
@@ -24,10 +27,15 @@ internal spec fn starts_on_true_date(calendar: Calendar, timebase: Timebase) -> 
   calendar is :gregorian or first_of_march(1900) <= epoch < first_of_march(2100)
 }
 
-internal fn Counter.new(width: Width, calendar: Calendar, timebase: Timebase) -> Counter {
+internal fn Counter.new(
+  width: Width,
+  calendar: Calendar,
+  timebase: Timebase,
+  is_signed: Bool = false,
+) -> Counter {
   proved require starts_on_true_date(calendar, timebase)
 
-  Counter { width, calendar, timebase }
+  Counter { width, is_signed, calendar, timebase }
 }
 
 // The lowest value that's too wide for the counter, and so the number of ticks between its wraps.
@@ -35,6 +43,27 @@ pub fn Counter.limit(self) -> i128 {
   claim result == 2.power(@width) and 2 <= result <= 1 << 64
 
   2 * i128(u64(1) << (@width - 1))
+}
+
+pub fn Counter.lowest_number(self) -> SignedTick {
+  claim 2 * result == if @is_signed { -(2.power(@width)) } else { 0 }
+
+  if @is_signed { -(@limit() >> 1) } else { 0 }
+}
+
+pub fn Counter.highest_number(self) -> SignedTick {
+  claim result == @lowest_number() + 2.power(@width) - 1
+
+  @lowest_number() + @limit() - 1
+}
+
+// Returns the number that a value stands for.
+pub fn Counter.number_of(self, count: u64) -> SignedTick {
+  require count < @limit()
+  claim result
+    == count - if @is_signed and 2 * count >= 2.power(@width) { 2.power(@width) } else { 0 }
+
+  if @is_signed and count > @highest_number() { count - @limit() } else { count }
 }
 
 pub fn Counter.count_at(self, tick: Tick) -> u64 {
@@ -46,9 +75,10 @@ pub fn Counter.count_at(self, tick: Tick) -> u64 {
 // Returns what the device displays while the counter holds `count`.
 pub fn Counter.shown_time(self, count: u64) -> DateTime {
   require count < @limit()
-  claim @calendar.has(result.date) and instant_of(@calendar, result) == @timebase.instant_of(count)
+  claim @calendar.has(result.date)
+    and instant_of(@calendar, result) == @timebase.instant_of(@number_of(count))
 
-  time_at(@calendar, @timebase.instant_of(count))
+  time_at(@calendar, @timebase.instant_of(@number_of(count)))
 }
 
 // Returns the value to which the device would set the counter for a time, which is rounded down to
@@ -59,11 +89,15 @@ pub fn Counter.count_for(self, shown: DateTime) -> u64? {
 
   spec instant = instant_of(@calendar, shown)
   claim (result is not none)
-    == (@calendar.has(shown.date) and @timebase.epoch <= instant < @timebase.instant_of(@limit()))
-  claim if result is some(count) { is_latest_tick(@timebase, count, instant) }
+    == (@calendar.has(shown.date)
+      and @timebase.instant_of(@lowest_number())
+        <= instant
+        < @timebase.instant_of(@highest_number() + 1))
+  claim if result is some(count) { is_latest_tick(@timebase, @number_of(count), instant) }
 
-  tick = try latest_tick(@timebase, @calendar, shown)
-  if tick < @limit() { u64(tick) } else { none }
+  number = try latest_tick(@timebase, @calendar, shown, @lowest_number())
+  if number > @highest_number() { return none }
+  u64(if number < 0 { number + @limit() } else { number })
 }
 
 // Returns the true time at which a tick comes.
@@ -83,7 +117,7 @@ pub fn Counter.tick_at(self, true_time: DateTime) -> Tick? {
       and @timebase.epoch <= instant <= @timebase.instant_of(max_tick))
   claim if result is some(tick) { is_latest_tick(@timebase, tick, instant) }
 
-  latest_tick(@timebase, :gregorian, true_time)
+  Tick(try latest_tick(@timebase, :gregorian, true_time, 0))
 }
 
 // What a counter holds and shows at one tick, beside the truth.
@@ -94,53 +128,83 @@ pub data Reading {
   true_time: DateTime,
   // What to add to the shown time, counting days as the device does. See `Counter.correct`.
   correction: Offset,
-  // The part of the correction that's due to the calendar. The rest is due to wraps.
+  // The part of the correction that's due to the calendar. The rest is due to wraps and overflows.
   calendar_days: i128,
+  // What `number` gives, if that isn't the count. It has a default so that a caller who builds an
+  // unsigned counter's reading can leave it out.
+  negative_number: Int? = none,
+}
+
+// Returns the number that the count stands for.
+pub fn Reading.number(self) -> i128 {
+  if @negative_number is some(number) { number } else { @count }
 }
 
 pub fn Counter.reading(self, tick: Tick) -> Reading {
   claim result.tick == tick and result.count == tick % 2.power(@width)
   claim result.shown_time == @shown_time(result.count) and result.true_time == @true_time(tick)
+  claim result.number() == @number_of(result.count)
 
   count = @count_at(tick)
+  number = @number_of(count)
   true_time = @true_time(tick)
   calendar_days = @calendar.days_behind(true_time.date)
-  lost_to_wraps = @timebase.instant_of(tick) - @timebase.instant_of(count)
-  correction = Offset { nanoseconds: lost_to_wraps + calendar_days * nanoseconds_per_day }
-  Reading { tick, count, shown_time: @shown_time(count), true_time, correction, calendar_days }
+  shown = @timebase.instant_of(number)
+  lost_to_jumps = @timebase.instant_of(tick) - shown
+  Reading {
+    tick,
+    count,
+    shown_time: time_at(@calendar, shown),
+    true_time,
+    correction: Offset { nanoseconds: lost_to_jumps + calendar_days * nanoseconds_per_day },
+    calendar_days,
+    negative_number: if number < 0 { Int(number) } else { none },
+  }
 }
 
 // Adds a correction to a shown time. Days are counted on the device's calendar, so one day after
 // 28 February 2100 may be the 29th. It's none if the shown time isn't in that calendar, or the sum
-// is out of range.
+// is out of range. Only a signed counter's range goes back before the true year 0.
 pub fn Counter.correct(self, shown: DateTime, correction: Offset) -> DateTime? {
   spec corrected = instant_of(@calendar, shown) + correction.nanoseconds
   claim (result is not none)
-    == (@calendar.has(shown.date) and corrected >= 0 and Instant.of(corrected) is not none)
+    == (@calendar.has(shown.date)
+      and (@is_signed or corrected >= 0)
+      and Instant.of(corrected) is not none)
   claim if result is some(time) {
     @calendar.has(time.date) and instant_of(@calendar, time) == corrected
   }
 
   if not @calendar.has(shown.date) { return none }
   sum = try instant_of(@calendar, shown).checked_add(correction.nanoseconds)
-  if sum < 0 { return none }
+  if sum < 0 and not @is_signed { return none }
   time_at(@calendar, try Instant.of(sum))
 }
 
-fn latest_tick(timebase: Timebase, calendar: Calendar, time: DateTime) -> Tick? {
+fn latest_tick(
+  timebase: Timebase,
+  calendar: Calendar,
+  time: DateTime,
+  first: SignedTick,
+) -> SignedTick? {
   claim (result is not none)
     == (calendar.has(time.date)
-      and timebase.epoch <= instant_of(calendar, time) <= timebase.instant_of(max_tick))
-  claim if result is some(tick) { is_latest_tick(timebase, tick, instant_of(calendar, time)) }
-  claim every tick: Tick {
-    if calendar.has(time.date) and timebase.instant_of(tick) == instant_of(calendar, time) {
+      and timebase.instant_of(first) <= instant_of(calendar, time) <= timebase.instant_of(max_tick))
+  claim if result is some(tick) {
+    tick >= first and is_latest_tick(timebase, tick, instant_of(calendar, time))
+  }
+
+  claim every tick: SignedTick {
+    if tick >= first
+        and calendar.has(time.date)
+        and timebase.instant_of(tick) == instant_of(calendar, time) {
       result == some(tick)
     }
   }
 
   // No two ticks share an instant, so the tick that's found is the only one that fits.
-  prove every a: Tick {
-    every b: Tick { (a < b) == (timebase.instant_of(a) < timebase.instant_of(b)) }
+  prove every a: SignedTick {
+    every b: SignedTick { (a < b) == (timebase.instant_of(a) < timebase.instant_of(b)) }
   } by {
     // Ticks are at least a nanosecond apart.
     later_ticks_come_later(timebase, a, b)
@@ -148,14 +212,13 @@ fn latest_tick(timebase: Timebase, calendar: Calendar, time: DateTime) -> Tick? 
 
   instant = instant_of(calendar, time)
   if not calendar.has(time.date) { return none }
-  if instant < timebase.epoch or instant > timebase.instant_of(max_tick) { return none }
-  next = timebase.first_tick_from(instant)
-  if timebase.instant_of(next) == instant { next } else { next - 1 }
+  if instant < timebase.instant_of(first) or instant > timebase.instant_of(max_tick) { return none }
+  timebase.last_tick_by(instant)
 }
 
 // Whether the ticks that have come by an instant are exactly those up to `latest`.
 pub spec fn is_latest_tick(timebase: Timebase, latest: Int, instant: Int) -> Bool {
-  every tick: Tick { (tick <= latest) == (timebase.instant_of(tick) <= instant) }
+  every tick: SignedTick { (tick <= latest) == (timebase.instant_of(tick) <= instant) }
 }
 
 pub proof fn shown_time_converts_back(counter: Counter, count: u64) {
@@ -186,9 +249,9 @@ pub proof fn correction_starts_in_march_2100(counter: Counter, tick: Tick) {
   }
 }
 
-// Until its first wrap or 1 March 2100, a device shows the true time.
+// Until its first wrap or overflow, or 1 March 2100, a device shows the true time.
 pub proof fn device_starts_out_right(counter: Counter, count: u64) {
-  require count < 2.power(counter.width)
+  require count <= counter.highest_number()
   require counter.calendar is :gregorian or counter.true_time(count).date < first_of_march(2100)
   claim counter.shown_time(count) == counter.true_time(count)
 
@@ -200,9 +263,9 @@ pub proof fn device_starts_out_right(counter: Counter, count: u64) {
   )
 }
 
-// Until its first wrap, a counter needs no correction but the calendar's.
+// Until its first wrap or overflow, a counter needs no correction but the calendar's.
 pub proof fn only_wraps_add_to_correction(counter: Counter, tick: Tick) {
-  require tick < 2.power(counter.width)
+  require tick <= counter.highest_number()
 
   spec reading = counter.reading(tick)
   claim reading.correction.nanoseconds == reading.calendar_days * 86_400_000_000_000

@@ -1,4 +1,5 @@
-import ./samples { midnight, unix_counter }
+import ./models { Model, TickLength }
+import ./samples { day, midnight, signed_counter, signed_model, unix_counter }
 
 test "the last values of Unix time show the well-known dates" {
   expect "{unix_counter(31).shown_time(0x7fff_ffff)}" == "2038-01-19 03:14:07"
@@ -96,4 +97,91 @@ test "a correction can't lead out of the calendar" {
 test "an unsigned counter's time can't be corrected to before the year 0" {
   expect unix_counter(32).correct(midnight(0, 1, 1), Offset { nanoseconds: 0 }) == midnight(0, 1, 1)
   expect unix_counter(32).correct(midnight(0, 1, 1), Offset { nanoseconds: -1 }) is none
+}
+
+// Describes what a value shows and the number that it stands for, once it has converted back.
+fn converted(counter: Counter, count: u64) -> Text {
+  expect counter.count_for(counter.shown_time(count)) == count
+  "{counter.shown_time(count)} is {counter.reading(count).number()}"
+}
+
+fn signed_seconds(width: Int, count: u64) -> Text { converted(signed_counter(width), count) }
+
+test signed_seconds {
+  32, 2_147_483_647             => "2038-01-19 03:14:07 is 2147483647"
+  32, 2_147_483_648             => "1901-12-13 20:45:52 is -2147483648"
+  32, 4_294_967_295             => "1969-12-31 23:59:59 is -1"
+  37, 68_719_476_736            => "-0208-05-13 16:27:44 is -68719476736"
+  64, 9_223_372_036_854_775_808 => "-292277022657-01-27 08:29:52 is -9223372036854775808"
+  1, 0                          => "1970-01-01 00:00:00 is 0"
+  1, 1                          => "1969-12-31 23:59:59 is -1"
+}
+
+fn signed_thirds(count: u64) -> Text {
+  tick = TickLength { seconds: 1, divided_by: 3 }
+  converted(Model { ..signed_model(8), tick }.counters()[0], count)
+}
+
+test signed_thirds {
+  255 => "1969-12-31 23:59:59.666666666 is -1"
+  254 => "1969-12-31 23:59:59.333333333 is -2"
+  128 => "1969-12-31 23:59:17.333333333 is -128"
+}
+
+test "an unsigned counter's number is its value" {
+  expect unix_counter(64).reading(u64.max_value()).number() == u64.max_value()
+  expect unix_counter(32).reading((1 << 32) + 5).number() == 5
+}
+
+fn at(date: DateTime, hour: Int, minute: Int, second: Int, nanosecond: Int = 0) -> DateTime {
+  DateTime { ..date, nanosecond: ((hour * 60 + minute) * 60 + second) * 1_000_000_000 + nanosecond }
+}
+
+test "a signed counter's range is from its lowest number until the tick after its highest" {
+  counter = signed_counter(32)
+  expect counter.count_for(at(midnight(1901, 12, 13), 20, 45, 51, each(0, 999_999_999))) is none
+  expect counter.count_for(at(midnight(1969, 12, 31), 23, 59, 59, 500_000_000)) == 4_294_967_295
+  expect counter.count_for(at(midnight(2038, 1, 19), 3, 14, 7, 999_999_999)) == 2_147_483_647
+  expect counter.count_for(at(midnight(2038, 1, 19), 3, 14, 8)) is none
+}
+
+test "no tick comes before the epoch, even for a signed counter" {
+  expect signed_counter(32).tick_at(midnight(1969, 12, 31)) is none
+}
+
+test "only a chip that leaps every fourth year counts back through 29 February 1900" {
+  chip = signed_counter(33, :every_fourth_year)
+  march = chip.count_for(midnight(1900, 3, 1)) else panic("it's in range")
+  expect chip.shown_time(march - 86_400) == midnight(1900, 2, 29)
+  expect chip.count_for(midnight(1900, 2, 29)) == march - 86_400
+  expect signed_counter(33).shown_time(march - 86_400) == midnight(1900, 2, 28)
+  expect signed_counter(33).count_for(midnight(1900, 2, 29)) is none
+}
+
+test "a time that's shown long before the year 0 can be corrected" {
+  counter = signed_counter(64)
+  Reading { shown_time, correction, .. } = counter.reading(1 << 63)
+  expect counter.correct(shown_time, correction)?.text() == "292277026596-12-04 15:30:08"
+  expect counter.correct(shown_time, Offset { nanoseconds: -nanoseconds_per_day })?.text()
+    == "-292277022657-01-26 08:29:52"
+  expect counter.correct(shown_time, Offset { nanoseconds: i128.min_value() }) is none
+}
+
+test "the ends of every signed width convert back and can be corrected, at the models' limits" {
+  (seconds, divided_by) = each((100_000_000, 1), (1, 1_000_000_000), (99_999_999, 999_999_937))
+  (calendar, epoch) = each(
+    (Calendar.gregorian, "0000-01-01"),
+    (Calendar.gregorian, "9999-12-31"),
+    (Calendar.every_fourth_year, "1900-03-01"),
+  )
+  for width in 1..=max_width {
+    tick = TickLength { seconds, divided_by }
+    counter = Model { ..signed_model(width, calendar), epoch: day(epoch), tick }.counters()[0]
+    half = counter.limit() / 2
+    for count in [0, half - 1, half, 2 * half - 1] {
+      reading = counter.reading(count)
+      expect counter.count_for(reading.shown_time) == u64(count)
+      expect counter.correct(reading.shown_time, reading.correction) == reading.true_time
+    }
+  }
 }

@@ -10,11 +10,21 @@ import ./ticks { TickDivisor, TickSeconds, Timebase, max_tick_divisor, max_tick_
 
 pub data Model {
   name: Text,
-  counter_widths: List<Int>,  // in bits, with one for each counter
-  epoch: time.Date,           // the day on which every counter held zero, in UTC
+  counter_widths: List<Int> = [],             // in bits, with one for each unsigned counter
+  counter_formats: List<CounterFormat> = [],  // counters of either kind, which come after those
+  epoch: time.Date,                           // the day on which every counter held zero, in UTC
   epoch_time: time.TimeOfDay = time.TimeOfDay { hour: 0, minute: 0, second: 0, ms: 0 },
   tick: TickLength,
   calendar: Calendar,
+}
+
+// Whether a counter is signed, and its width in bits.
+pub type CounterFormat = unsigned(Int) | signed(Int)
+
+fn CounterFormat.bits(self) -> Int {
+  match self {
+    :unsigned(bits) | :signed(bits) => bits
+  }
 }
 
 // A fraction of seconds, since a watch crystal's 1/32,768 isn't a whole number of any decimal unit
@@ -51,12 +61,12 @@ pub InvalidModel is Shown {
 const first_shared_day = time.Date { year: 1900, month: 3, day: 1 }
 const last_shared_day = time.Date { year: 2100, month: 2, day: 28 }
 
-// Returns the model's counters, in the order of their widths in the model.
+// Returns the model's counters, in order: those of `counter_widths`, and then of `counter_formats`.
 pub fn Model.counters(self) -> List<Counter> fails InvalidModel {
   claim succeeds == @is_within_limits()
   claim if succeeds {
-    result.size == @counter_widths.size and every i, counter in result {
-      counter.width == @counter_widths[i]
+    result.size == @counter_widths.size + @counter_formats.size and every i, counter in result {
+      @describes(i, counter)
         and counter.calendar == @calendar
         and counter.timebase.seconds == @tick.seconds
         and counter.timebase.divided_by == @tick.divided_by
@@ -65,7 +75,8 @@ pub fn Model.counters(self) -> List<Counter> fails InvalidModel {
   }
 
   if @name.is_blank() { fail @invalid(:blank_name) }
-  if @counter_widths.is_empty() { fail @invalid(:no_counters) }
+  formats = @counter_widths.map(bits => CounterFormat.unsigned(bits)) + @counter_formats
+  if formats.is_empty() { fail @invalid(:no_counters) }
   if @calendar is :every_fourth_year and not (first_shared_day <= @epoch <= last_shared_day) {
     fail @invalid(:epoch_out_of_range)
   }
@@ -76,19 +87,35 @@ pub fn Model.counters(self) -> List<Counter> fails InvalidModel {
     divided_by: TickDivisor.of(@tick.divided_by) else fail @invalid(:tick_out_of_range),
   }
 
-  @counter_widths.map(bits => {
-    width = Width.of(bits) else fail @invalid(:width_out_of_range(bits))
-    Counter.new(width, @calendar, timebase)
+  formats.map(format => {
+    width = Width.of(format.bits()) else fail @invalid(:width_out_of_range(format.bits()))
+    Counter.new(width, @calendar, timebase, is_signed: format is :signed(_))
   })
 }
 
 fn Model.invalid(self, flaw: Flaw) -> InvalidModel { InvalidModel { name: @name, flaw } }
 
+// Whether a counter has the width and the kind that the model gives for a position.
+spec fn Model.describes(self, index: Int, counter: Counter) -> Bool {
+  if index < @counter_widths.size {
+    not counter.is_signed and @counter_widths.get(index) == some(counter.width)
+  } else {
+    @counter_formats.get(index - @counter_widths.size) == some(
+      if counter.is_signed {
+        CounterFormat.signed(counter.width)
+      } else {
+        CounterFormat.unsigned(counter.width)
+      }
+    )
+  }
+}
+
 // The limits that README.md gives.
 pub spec fn Model.is_within_limits(self) -> Bool {
   not @name.is_blank()
-    and @counter_widths.size > 0
+    and @counter_widths.size + @counter_formats.size > 0
     and (every width in @counter_widths { 1 <= width <= 64 })
+    and (every format in @counter_formats { format is :signed(1..=64) | :unsigned(1..=64) })
     and 1 <= @tick.seconds <= 100_000_000
     and 1 <= @tick.divided_by <= 1_000_000_000
     and (@calendar is :gregorian

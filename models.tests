@@ -7,6 +7,25 @@ test "each width becomes a counter that starts at the model's epoch" {
   expect counters.all(counter => "{counter.shown_time(1)}" == "1970-01-01 12:00:01")
 }
 
+test "signed and unsigned counters mix in any order, after any that are given by width alone" {
+  model = Model {
+    ..unix_model(16),
+    counter_formats: [:signed(32), :unsigned(32), :signed(1), :signed(64)],
+  }
+
+  expect model.counters().map(counter => (counter.is_signed, Int(counter.width)))
+    == [(false, 16), (true, 32), (false, 32), (true, 1), (true, 64)]
+}
+
+test "a counter of either kind needs 1 to 64 bits" {
+  bits = each(-32, 0, 65)
+  format = each(CounterFormat.signed(bits), CounterFormat.unsigned(bits))
+  expect Model { ..unix_model(8), counter_formats: [format] }.counters() fails InvalidModel {
+    flaw: :width_out_of_range(found),
+    ..,
+  } and found == bits
+}
+
 test "a model needs a name for its report" {
   expect Model { ..unix_model(8), name: each("", " ") }.counters() fails InvalidModel {
     flaw: :blank_name,

@@ -81,6 +81,7 @@ pub fn write_reports(folder: grants.Writable, fleet: [Model], span: Span) -> Lis
 
 // What a caller describes.
 pub type Model = models.Model
+pub type CounterFormat = models.CounterFormat
 pub type TickLength = models.TickLength
 pub type Calendar = calendar.Calendar
 pub type Span = spans.Span
@@ -95,6 +96,7 @@ pub type NameClash = file_names.NameClash
 pub type Counter = counters.Counter
 pub type Width = counters.Width
 pub type Tick = ticks.Tick
+pub type SignedTick = ticks.SignedTick
 pub type Reading = counters.Reading
 pub type Events = events.Events
 pub type Event = events.Event

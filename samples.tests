@@ -26,6 +26,10 @@ pub fn unix_model(width: Int, calendar: Calendar = :gregorian) -> Model {
   }
 }
 
+pub fn signed_model(width: Int, calendar: Calendar = :gregorian) -> Model {
+  Model { ..unix_model(width, calendar), counter_widths: [], counter_formats: [:signed(width)] }
+}
+
 // Counts weeks from the GPS epoch, in 10 bits.
 pub fn gps_model() -> Model {
   Model { ..unix_model(10), epoch: day("1980-01-06"), tick: TickLength { seconds: 7 * 86_400 } }
@@ -33,4 +37,8 @@ pub fn gps_model() -> Model {
 
 pub fn unix_counter(width: Int, calendar: Calendar = :gregorian) -> Counter {
   unix_model(width, calendar).counters()[0]
+}
+
+pub fn signed_counter(width: Int, calendar: Calendar = :gregorian) -> Counter {
+  signed_model(width, calendar).counters()[0]
 }

@@ -18,17 +18,23 @@ pub const max_tick: i128 = 400_000_000_000_000_000_000
 // A number of ticks since the epoch. Unlike a counter, it never wraps.
 pub type Tick = i128 where 0 <= it <= max_tick
 
+// The lowest number that a signed 64-bit counter holds.
+pub const min_signed_tick: i128 = -9_223_372_036_854_775_808
+
+// A number of ticks after the epoch, or before it if it's negative.
+pub type SignedTick = i128 where min_signed_tick <= it <= max_tick
+
 // Tick 0 comes at the epoch, and each lasts `seconds / divided_by` seconds.
 pub data Timebase { epoch: NearInstant, seconds: TickSeconds, divided_by: TickDivisor }
 
 // Each instant is worked out from the epoch and rounded down, so rounding never adds up.
-pub fn Timebase.instant_of(self, tick: Tick) -> Instant {
-  claim result >= @epoch + tick
+pub fn Timebase.instant_of(self, tick: SignedTick) -> Instant {
+  claim if tick >= 0 { result >= @epoch + tick } else { result <= @epoch + tick }
 
   // It's no later than the exact time, and less than a nanosecond earlier.
   claim 0 <= tick * @seconds * 1_000_000_000 - (result - @epoch) * @divided_by < @divided_by
 
-  @epoch + tick * @scaled_length() / @divided_by
+  @epoch + (tick * @scaled_length()).floor_div(@divided_by)
 }
 
 // Returns the first tick that comes at or after an instant.
@@ -40,15 +46,23 @@ pub fn Timebase.first_tick_from(self, instant: Instant) -> Tick {
   ((instant - @epoch) * @divided_by - 1) / @scaled_length() + 1
 }
 
+// Returns the last tick that comes at or before an instant, counting back past the epoch too.
+pub fn Timebase.last_tick_by(self, instant: Instant) -> SignedTick {
+  proved require @instant_of(min_signed_tick) <= instant <= @instant_of(max_tick)
+  claim every tick: SignedTick { (tick <= result) == (@instant_of(tick) <= instant) }
+
+  ((instant + 1 - @epoch) * @divided_by - 1).floor_div(@scaled_length())
+}
+
 // The length of `divided_by` ticks, in nanoseconds.
 fn Timebase.scaled_length(self) -> Int { @seconds * nanoseconds_per_second }
 
-pub proof fn later_ticks_come_later(timebase: Timebase, a: Tick, b: Tick) {
+pub proof fn later_ticks_come_later(timebase: Timebase, a: SignedTick, b: SignedTick) {
   claim (a < b) == (timebase.instant_of(a) < timebase.instant_of(b))
 }
 
 // A number of ticks lasts as long wherever it starts, apart from rounding.
-pub proof fn ticks_pass_evenly(timebase: Timebase, from: Tick, to: Tick) {
+pub proof fn ticks_pass_evenly(timebase: Timebase, from: SignedTick, to: SignedTick) {
   require from <= to
 
   spec exact = (to - from) * timebase.seconds * 1_000_000_000

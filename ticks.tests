@@ -18,3 +18,9 @@ test first_crystal_tick_from {
 test "a tick's instant leads back to it" (timebase: Timebase, tick: Tick) {
   expect timebase.first_tick_from(timebase.instant_of(tick)) == tick
 }
+
+test "a tick before the epoch is rounded to an earlier nanosecond" {
+  expect watch_crystal.instant_of(-1) == 1000 - 30_518
+  expect watch_crystal.last_tick_by(each(999, 1000 - 30_518)) == -1
+  expect watch_crystal.last_tick_by(1000 - 30_519) == -2
+}
