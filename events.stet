@@ -1,4 +1,4 @@
-// Steps a counter through the ticks in a span at which its correction changes.
+// Steps a counter through the ticks in a span at which it wraps, overflows or slips.
 
 must only panic explicitly
 
@@ -8,13 +8,16 @@ import ./instants { DateTime, Offset, instant_of }
 import ./spans { Span }
 import ./ticks { Tick, later_ticks_come_later, max_tick }
 
-// A tick at which the counter wraps, or its calendar slips, or both. A calendar slips when it falls
-// another day behind, by counting a leap day that the true one doesn't have.
-pub data Event { reading: Reading, wrap: Wrap?, is_slip: Bool }
+// A tick at which the counter wraps or overflows, or its calendar slips, or both. A calendar slips
+// when it falls another day behind, by counting a leap day that the true one doesn't have.
+pub data Event { reading: Reading, wrap: Wrap?, overflow: Overflow? = none, is_slip: Bool }
 
 // What the display does when its counter returns to zero. It jumps from `shown_before`, which is
-// what it showed one tick earlier, back to the epoch.
+// what it showed one tick earlier, to the epoch. For a signed counter that's one tick forward.
 pub data Wrap { shown_before: DateTime, jump: Offset }
+
+// The same facts about a signed counter's step from its highest number to its lowest.
+pub type Overflow = Wrap
 
 // The events that are still to come. A narrow counter can have billions, so they aren't a list.
 pub type Events { pub readonly counter: Counter, next_tick: Tick, end_tick: Tick }
@@ -43,27 +46,37 @@ pub Events is Iterator {
     claim (old self).wrap_count()
       == @wrap_count() + if result is some(event) and event.wrap is not none { 1 } else { 0 }
 
-    // It moves to just after the event, and passes over no wrap or slip on the way.
+    claim (old self).overflow_count()
+      == @overflow_count()
+        + if result is some(event) and event.overflow is not none { 1 } else { 0 }
+
+    // It moves to just after the event, and passes over no other on the way.
     claim every tick: Tick {
       if result is some(event) and tick >= event.reading.tick {
         @covers(tick) == (tick > event.reading.tick and (old self).covers(tick))
       } else {
-        not @covers(tick)
-          and not ((old self).covers(tick)
-            and (returns_to_zero(@counter, tick) or slips(@counter, tick)))
+        not @covers(tick) and not ((old self).covers(tick) and has_event(@counter, tick))
       }
     }
 
     slip = first_slip_from(@counter, @next_tick)
-    tick = min(first_wrap_from(@counter, @next_tick), slip else @end_tick)
+    wrap = first_wrap_from(@counter, @next_tick)
+    overflow = first_overflow_from(@counter, @next_tick)
+    tick = min(min(wrap, overflow else wrap), slip else @end_tick)
     proof count_up_to_wrap(@counter, @next_tick, min(tick, @end_tick))
+    proof count_up_to_overflow(@counter, @next_tick, min(tick, @end_tick))
     if tick >= @end_tick {
       @next_tick = @end_tick
       return none
     }
 
     @next_tick = tick + 1
-    Event { reading: @counter.reading(tick), wrap: wrap_at(@counter, tick), is_slip: slip == tick }
+    Event {
+      reading: @counter.reading(tick),
+      wrap: if wrap == tick { wrap_of(@counter) } else { none },
+      overflow: if overflow == tick { overflow_of(@counter) } else { none },
+      is_slip: slip == tick,
+    }
   }
 }
 
@@ -85,7 +98,22 @@ pub fn Events.wrap_count(self) -> i128 {
   claim result
     == wraps_before(@counter, max(@end_tick, @next_tick)) - wraps_before(@counter, @next_tick)
 
-  first = first_wrap_from(@counter, @next_tick)
+  @repeats_from(first_wrap_from(@counter, @next_tick))
+}
+
+// Returns how many overflows are still to come, without stepping through them.
+pub fn Events.overflow_count(self) -> i128 {
+  claim result
+    == overflows_before(@counter, max(@end_tick, @next_tick))
+      - overflows_before(@counter, @next_tick)
+
+  @repeats_from(first_overflow_from(@counter, @next_tick) else return 0)
+}
+
+// How often, from a tick to the end of the span, the counter holds what it does at that tick.
+fn Events.repeats_from(self, first: i128) -> i128 {
+  proved require first >= 0
+
   if first >= @end_tick { 0 } else { (@end_tick - 1 - first) / @counter.limit() + 1 }
 }
 
@@ -99,6 +127,19 @@ fn first_wrap_from(counter: Counter, tick: Tick) -> i128 {
   start = max(tick, 1)
   count = counter.count_at(start)
   if count == 0 { start } else { start + counter.limit() - count }
+}
+
+fn first_overflow_from(counter: Counter, tick: Tick) -> i128? {
+  claim (result is not none) == counter.is_signed
+  claim if result is some(first) {
+    first >= tick and every other: Tick {
+      if tick <= other <= first { overflows(counter, other) == (other == first) }
+    }
+  }
+
+  if not counter.is_signed { return none }
+  ticks_to_go = counter.highest_number() + 1 - counter.count_at(tick)
+  tick + ticks_to_go + if ticks_to_go < 0 { counter.limit() } else { 0 }
 }
 
 fn first_slip_from(counter: Counter, tick: Tick) -> Tick? {
@@ -129,15 +170,26 @@ fn first_slip_from(counter: Counter, tick: Tick) -> Tick? {
   counter.timebase.first_tick_from(instant)
 }
 
-fn wrap_at(counter: Counter, tick: Tick) -> Wrap? {
-  claim (result is not none) == returns_to_zero(counter, tick)
-  claim if result is some(wrap) { is_wrap_of(counter, wrap) }
+fn wrap_of(counter: Counter) -> Wrap {
+  claim is_wrap_of(counter, result)
 
-  if tick == 0 or counter.count_at(tick) != 0 { return none }
-  shown_before = counter.shown_time(counter.count_at(tick - 1))
-  before = instant_of(counter.calendar, shown_before)
-  after = instant_of(counter.calendar, counter.shown_time(0))
-  Wrap { shown_before, jump: Offset { nanoseconds: after - before } }
+  jump_between(counter, u64(counter.limit() - 1), 0)
+}
+
+fn overflow_of(counter: Counter) -> Overflow {
+  proved require counter.is_signed
+  claim is_overflow_of(counter, result)
+
+  highest = u64(counter.highest_number())
+  jump_between(counter, highest, highest + 1)
+}
+
+fn jump_between(counter: Counter, before: u64, after: u64) -> Wrap {
+  proved require before < counter.limit(), after < counter.limit()
+
+  nanoseconds = counter.timebase.instant_of(counter.number_of(after))
+    - counter.timebase.instant_of(counter.number_of(before))
+  Wrap { shown_before: counter.shown_time(before), jump: Offset { nanoseconds } }
 }
 
 pub spec fn Events.ticks_left(self) -> Int { max(@end_tick - @next_tick, 0) }
@@ -148,23 +200,50 @@ pub spec fn returns_to_zero(counter: Counter, tick: Tick) -> Bool {
   tick > 0 and counter.count_at(tick - 1) != 0 and counter.count_at(tick) == 0
 }
 
+pub spec fn overflows(counter: Counter, tick: Tick) -> Bool {
+  counter.is_signed
+    and tick > 0
+    and counter.number_of(counter.count_at(tick - 1)) == counter.highest_number()
+    and counter.number_of(counter.count_at(tick)) == counter.lowest_number()
+}
+
+pub spec fn has_event(counter: Counter, tick: Tick) -> Bool {
+  returns_to_zero(counter, tick) or overflows(counter, tick) or slips(counter, tick)
+}
+
 // Whether something happens at the event's tick, and the event says just what.
 pub spec fn Event.is_true_of(self, counter: Counter) -> Bool {
   @reading == counter.reading(@reading.tick)
     and (@wrap is not none) == returns_to_zero(counter, @reading.tick)
+    and (@overflow is not none) == overflows(counter, @reading.tick)
     and @is_slip == slips(counter, @reading.tick)
-    and (@wrap is not none or @is_slip)
-    and if @wrap is some(wrap) { is_wrap_of(counter, wrap) }
+    and (@wrap is not none or @overflow is not none or @is_slip)
+    and (if @wrap is some(wrap) { is_wrap_of(counter, wrap) })
+    and if @overflow is some(overflow) { is_overflow_of(counter, overflow) }
 }
 
-// Whether the display jumps from the counter's highest value back to the epoch.
+// Whether the display jumps to the epoch from the counter's highest value, which stands for -1 if
+// it's signed.
 pub spec fn is_wrap_of(counter: Counter, wrap: Wrap) -> Bool {
   highest = counter.limit() - 1
+  number = if counter.is_signed { -1 } else { highest }
   wrap.shown_before == counter.shown_time(u64(highest))
-    and wrap.jump.nanoseconds == counter.timebase.epoch - counter.timebase.instant_of(highest)
+    and wrap.jump.nanoseconds == counter.timebase.epoch - counter.timebase.instant_of(number)
+}
+
+// Whether the display jumps from the time of a signed counter's highest number to its lowest's.
+pub spec fn is_overflow_of(counter: Counter, overflow: Overflow) -> Bool {
+  half = counter.limit() / 2
+  overflow.shown_before == counter.shown_time(u64(half - 1))
+    and overflow.jump.nanoseconds
+      == counter.timebase.instant_of(-half) - counter.timebase.instant_of(half - 1)
 }
 
 spec fn wraps_before(counter: Counter, tick: Int) -> Int { (max(tick, 1) - 1) / counter.limit() }
+
+spec fn overflows_before(counter: Counter, tick: Int) -> Int {
+  if counter.is_signed { (max(tick, 1) - 1 + counter.limit() / 2) / counter.limit() } else { 0 }
+}
 
 pub spec fn slips(counter: Counter, tick: Tick) -> Bool {
   tick > 0 and counter.reading(tick - 1).calendar_days != counter.reading(tick).calendar_days
@@ -187,4 +266,14 @@ proof fn count_up_to_wrap(counter: Counter, from: Tick, to: Tick) {
   claim if from <= to { wraps_before(counter, to) == wraps_before(counter, from) }
   claim wraps_before(counter, to + 1)
     == wraps_before(counter, to) + if returns_to_zero(counter, to) { 1 } else { 0 }
+}
+
+proof fn count_up_to_overflow(counter: Counter, from: Tick, to: Tick) {
+  require if first_overflow_from(counter, from) is some(first) { to <= first }
+  claim if from <= to {
+    overflows_before(counter, to) == overflows_before(counter, from)
+  }
+
+  claim overflows_before(counter, to + 1)
+    == overflows_before(counter, to) + if overflows(counter, to) { 1 } else { 0 }
 }

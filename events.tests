@@ -1,6 +1,7 @@
 import time
+import ./calendar { Calendar }
 import ./models { Model, TickLength }
-import ./samples { day, gps_model, span, unix_counter, unix_model }
+import ./samples { day, gps_model, signed_counter, signed_model, span, unix_counter, unix_model }
 
 fn wrap_times(counter: Counter, days: Span) -> List<Text> {
   Events(counter, days).filter_map(event => event.wrap.map(_ => "{event.reading.true_time}"))
@@ -112,4 +113,70 @@ test "a wrap and a slip on the same tick are one event" {
 
 test "a long tick slips at its first tick in March" {
   expect timeline(late_chip(16, 7), span("2100-01-01", "2100-12-31")) == ["2100-03-04 slip 1"]
+}
+
+test "a signed 32-bit count of seconds overflows in 2038, and that isn't a wrap" {
+  events = Events(signed_counter(32), span("2027-01-01", "2060-12-31"))
+  expect events.overflow_count() == 1 and events.wrap_count() == 0
+
+  [event] = events.list() else panic("one overflow")
+  expect event.wrap is none and not event.is_slip
+  expect event.reading.tick == 1 << 31 and event.reading.number() == -2_147_483_648
+  expect event.overflow is some(overflow)
+    and "{overflow.shown_before}, {overflow.jump}" == "2038-01-19 03:14:07, -49710d 06:28:15"
+}
+
+// Describes the overflow in 2018 of a signed 32-bit count of seconds from 1950.
+fn overflow_from_1950(calendar: Calendar) -> Text {
+  counter = Model { ..signed_model(32, calendar), epoch: day("1950-01-01") }.counters()[0]
+  [event] = Events(counter, span("2018-01-01", "2018-12-31")).list() else panic("one event")
+  Reading { shown_time, true_time, correction, .. } = event.reading
+  expect "{true_time}" == "2018-01-19 03:14:08"
+    and counter.correct(shown_time, correction) == true_time
+  "{shown_time}, {event.overflow?.jump else panic("it's an overflow")}, {correction}"
+}
+
+test overflow_from_1950 {
+  :gregorian         => "1881-12-12 20:45:52, -49710d 06:28:15, +49710d 06:28:16"
+  :every_fourth_year => "1881-12-13 20:45:52, -49710d 06:28:15, +49710d 06:28:16"
+}
+
+test "overflows are counted without being stepped through" {
+  tick = TickLength { seconds: 1, divided_by: 1_000_000_000 }
+  counter = Model { ..signed_model(1), epoch: day("0000-01-01"), tick }.counters()[0]
+  days = span("0000-01-01", "9999-12-31")
+  expect Events(counter, days).overflow_count() == 3_652_425 * i128(43_200_000_000_000)
+  expect Events(unix_counter(1), days).overflow_count() == 0
+}
+
+test "a signed counter's events are those of a number that's stepped one tick at a time" (
+  width: SmallWidth,
+  hours: Hours,
+  a: Days,
+  b: Days,
+) {
+  (first, last) = (min(a, b), max(a, b))
+  half = 2.pow(width - 1)
+  var expected = List<Text>(), number = 0
+  for tick in 1..=61 * 24 {
+    number = if number + 1 == half { -half } else { number + 1 }
+    if first <= tick * hours / 24 <= last {
+      if number == -half { expected.push("overflow {tick}") }
+      if number == 0 { expected.push("wrap {tick}") }
+    }
+  }
+
+  tick = TickLength { seconds: hours * 3600 }
+  counter = Model { ..signed_model(width), tick }.counters()[0]
+  var events =
+    Events(counter, Span(time.Date.from_day_number(first), time.Date.from_day_number(last)))
+  for index, name in expected {
+    expect events.overflow_count() == expected[index..].count(it => it.starts_with("overflow"))
+    expect events.wrap_count() == expected[index..].count(it => it.starts_with("wrap"))
+    event = events.next() else panic("one is missing")
+    expect (event.wrap is none) != (event.overflow is none)
+    expect "{if event.wrap is none { "overflow" } else { "wrap" }} {event.reading.tick}" == name
+  }
+
+  expect events.overflow_count() == 0 and events.wrap_count() == 0 and events.next() is none
 }

@@ -2,7 +2,7 @@
 
 import ./calendar { numbers_follow_dates }
 import ./counters { Counter }
-import ./events { Events, returns_to_zero, slips }
+import ./events { Events, has_event, overflows, returns_to_zero }
 import ./instants { date_from }
 import ./spans { Span }
 import ./ticks { Tick, ticks_pass_evenly }
@@ -49,6 +49,46 @@ pub fn wrap_ticks(counter: Counter, span: Span) -> List<Tick> {
   found
 }
 
+// The same goes for overflows, of which an unsigned counter has none.
+pub fn overflow_ticks(counter: Counter, span: Span) -> List<Tick> {
+  claim terminates
+  claim every tick: Tick {
+    result.has(tick) == (is_in_span(counter, span, tick) and overflows(counter, tick))
+  }
+
+  claim every i in 1..result.size { result[i - 1] < result[i] }
+  claim result.size == Events(counter, span).overflow_count()
+
+  var found = List<Tick>(), events = Events(counter, span)
+  spec all = events
+  loop {
+    decreases events.ticks_left()
+    invariant found.size + events.overflow_count() == all.overflow_count()
+    invariant every tick: Tick {
+      if events.covers(tick) { all.covers(tick) }
+    }
+
+    invariant every tick: Tick {
+      found.has(tick) == (all.covers(tick) and not events.covers(tick) and overflows(counter, tick))
+    }
+
+    invariant every i in 0..found.size {
+      every tick: Tick {
+        if events.covers(tick) { found[i] < tick }
+      }
+    }
+
+    event = events.next() else break
+    if event.overflow is not none { found.push(event.reading.tick) }
+  }
+
+  prove every tick: Tick { all.covers(tick) == is_in_span(counter, span, tick) } by {
+    span_is_whole_days(counter, span, tick)
+  }
+
+  found
+}
+
 spec fn is_in_span(counter: Counter, span: Span, tick: Tick) -> Bool {
   date_from(span.first_day) <= counter.true_time(tick).date <= date_from(span.last_day)
 }
@@ -67,9 +107,7 @@ proof fn span_is_whole_days(counter: Counter, span: Span, tick: Tick) {
 pub proof fn correction_changes_only_at_events(counter: Counter, from: Tick, to: Tick) {
   require from <= to
   require every tick: Tick {
-    if from < tick <= to {
-      not returns_to_zero(counter, tick) and not slips(counter, tick)
-    }
+    if from < tick <= to { not has_event(counter, tick) }
   }
 
   spec drift =
@@ -81,18 +119,16 @@ pub proof fn correction_changes_only_at_events(counter: Counter, from: Tick, to:
 
   nothing_changes_between_events(counter, from, to)
   ticks_pass_evenly(counter.timebase, from, to)
-  ticks_pass_evenly(counter.timebase, counter.count_at(from), counter.count_at(to))
+  ticks_pass_evenly(counter.timebase, counter.reading(from).number(), counter.reading(to).number())
 }
 
 proof fn nothing_changes_between_events(counter: Counter, from: Tick, to: Tick) {
   require from <= to
   require every tick: Tick {
-    if from < tick <= to {
-      not returns_to_zero(counter, tick) and not slips(counter, tick)
-    }
+    if from < tick <= to { not has_event(counter, tick) }
   }
 
-  claim counter.count_at(to) - counter.count_at(from) == to - from
+  claim counter.reading(to).number() - counter.reading(from).number() == to - from
   claim counter.reading(to).calendar_days == counter.reading(from).calendar_days
   decreases to - from
 

@@ -5,7 +5,7 @@ must only panic explicitly
 import unicode
 import ./calendar { Calendar }
 import ./counters { Counter, Reading, is_latest_tick }
-import ./events { Event, Events, Wrap, returns_to_zero, slips }
+import ./events { Event, Events, Wrap, has_event }
 import ./instants { Instant, Offset, date_from, nanoseconds_per_day }
 import ./models { Model, TickLength }
 import ./proved { correction_changes_only_at_events }
@@ -139,12 +139,10 @@ fn render_counter<E>(counter: Counter, span: Span, add: fn([u8]) fails E) fails 
       and every row in rows { is_written_before(row.place()) }
   }
 
-  // No wrap or leap day is left out, and nor is the start.
+  // No wrap, overflow or leap day is left out, and nor is the start.
   claim if succeeds {
     every tick: Tick {
-      if all.covers(tick) and (returns_to_zero(counter, tick) or slips(counter, tick)) {
-        is_written(tick)
-      }
+      if all.covers(tick) and has_event(counter, tick) { is_written(tick) }
     }
   }
 
@@ -201,7 +199,7 @@ fn render_counter<E>(counter: Counter, span: Span, add: fn([u8]) fails E) fails 
     // Each row is in one of those three places.
     invariant is_written(start_place) or has_row(page, start_place)
     invariant every tick: Tick {
-      if all.covers(tick) and (returns_to_zero(counter, tick) or slips(counter, tick)) {
+      if all.covers(tick) and has_event(counter, tick) {
         is_written(tick) or has_row(page, tick) or _rest.covers(tick)
       }
     }
@@ -340,15 +338,13 @@ proof fn rows_cover_span(counter: Counter, span: Span) {
         any tick: Tick {
           row.place() < tick <= held
             and Events(counter, span).covers(tick)
-            and (returns_to_zero(counter, tick) or slips(counter, tick))
+            and has_event(counter, tick)
         }
       }
     }
   } by {
     if row.reading().tick <= held and every tick: Tick {
-      if row.reading().tick < tick <= held {
-        not returns_to_zero(counter, tick) and not slips(counter, tick)
-      }
+      if row.reading().tick < tick <= held { not has_event(counter, tick) }
     } {
       correction_changes_only_at_events(counter, row.reading().tick, held)
     }

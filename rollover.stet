@@ -101,6 +101,7 @@ pub type Reading = counters.Reading
 pub type Events = events.Events
 pub type Event = events.Event
 pub type Wrap = events.Wrap
+pub type Overflow = events.Overflow
 
 // Dates and times, as a device or the true calendar gives them.
 pub type DateTime = instants.DateTime
