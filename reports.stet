@@ -173,8 +173,7 @@ fn render_counter<E>(counter: Counter, span: Span, add: fn([u8]) fails E) fails 
   }
 
   events = Events(counter, span)
-  wraps = events.wrap_count()
-  add("\n{counter.width}-bit counter: {wraps} {if wraps == 1 { "wrap" } else { "wraps" }}\n")
+  add("\n{table_heading(events)}\n")
   start = start_reading(counter, span) else return add("No tick falls in the span.\n")
 
   var page: List<Row> = [:start(start)]
@@ -227,6 +226,15 @@ fn render_counter<E>(counter: Counter, span: Span, add: fn([u8]) fails E) fails 
   proof rows_cover_span(counter, span)
 }
 
+fn table_heading(events: Events) -> Text {
+  name = "{events.counter.width}-bit counter"
+  wraps = counted(events.wrap_count(), "wrap")
+  if not events.counter.is_signed { return "{name}: {wraps}" }
+  "signed {name}: {counted(events.overflow_count(), "overflow")}, {wraps}"
+}
+
+fn counted(count: i128, noun: Str) -> Text { "{count} {noun}{if count == 1 { "" } else { "s" }}" }
+
 // The proofs about a table follow its rows as far as this function.
 fn add_page<E>(rows: [Row], ending: Str, add: fn([u8]) fails E) fails E {
   claim before unicode.format_table(lines, _) {
@@ -241,22 +249,26 @@ fn add_page<E>(rows: [Row], ending: Str, add: fn([u8]) fails E) fails E {
 fn Row.cells(self) -> List<Text> {
   match self {
     :start(reading) => cells("start", reading, none)
-    :event(event) => cells(label(event), event.reading, event.wrap)
+    :event(event) => cells(label(event), event.reading, event.wrap else event.overflow)
   }
 }
 
 fn label(event: Event) -> Str {
+  if event.overflow is not none {
+    return if event.is_slip { "overflow, leap day" } else { "overflow" }
+  }
+
   if event.wrap is none { "leap day" } else if event.is_slip { "wrap, leap day" } else { "wrap" }
 }
 
-fn cells(event: Str, reading: Reading, wrap: Wrap?) -> List<Text> {
+fn cells(event: Str, reading: Reading, step: Wrap?) -> List<Text> {
   [
     event,
     "{reading.tick}",
     "{reading.true_time}",
-    wrap.map(it => "{it.shown_before}") else "",
+    step.map(it => "{it.shown_before}") else "",
     "{reading.shown_time}",
-    wrap.map(it => "{it.jump}") else "",
+    step.map(it => "{it.jump}") else "",
     "{reading.correction}",
   ]
 }

@@ -1,5 +1,5 @@
 import time
-import ./samples { day, gps_model, span, unix_model }
+import ./samples { day, gps_model, signed_model, span, unix_model }
 
 fn report(model: Model, days: Span) -> Text {
   var bytes = List<u8>()
@@ -214,4 +214,90 @@ test "a table repeats its headings after every 1,000 rows, below a blank line" {
 test "a model's name can't forge a row" {
   model = Model { ..unix_model(64), name: "meter\nwrap 1" }
   expect not report(model, span("2027-01-01", "2027-01-01")).contains("\nwrap")
+}
+
+test "a signed 32-bit counter overflows in 2038, and the model's other counters don't" {
+  model = Model { ..signed_model(32), counter_formats: [:signed(32), :unsigned(32), :signed(64)] }
+  expect report(model, span("2027-01-01", "2060-12-31")).cut_text("tick.\n\n").1 == """
+    signed 32-bit counter: 1 overflow, 0 wraps
+    Event           Tick  True time            Shown before         Shown                Jump              Correction
+    start     1798761600  2027-01-01 00:00:00                       2027-01-01 00:00:00                    0
+    overflow  2147483648  2038-01-19 03:14:08  2038-01-19 03:14:07  1901-12-13 20:45:52  -49710d 06:28:15  +49710d 06:28:16
+
+    32-bit counter: 0 wraps
+    Event        Tick  True time            Shown before  Shown                Jump  Correction
+    start  1798761600  2027-01-01 00:00:00                2027-01-01 00:00:00        0
+
+    signed 64-bit counter: 0 overflows, 0 wraps
+    Event        Tick  True time            Shown before  Shown                Jump  Correction
+    start  1798761600  2027-01-01 00:00:00                2027-01-01 00:00:00        0
+
+    """
+}
+
+test "a signed counter's leap day, wrap and overflow are listed in order" {
+  chip = signed_model(32, :every_fourth_year)
+  expect last_table(chip, "2038-01-20", "2180-12-31") == """
+    signed 32-bit counter: 1 overflow, 1 wrap
+    Event           Tick  True time            Shown before         Shown                Jump              Correction
+    start     2147558400  2038-01-20 00:00:00                       1901-12-14 17:31:44                    +49710d 06:28:16
+    leap day  4107542400  2100-03-01 00:00:00                       1964-01-23 17:31:44                    +49711d 06:28:16
+    wrap      4294967296  2106-02-07 06:28:16  1969-12-31 23:59:59  1970-01-01 00:00:00  +00:00:01         +49711d 06:28:16
+    overflow  6442450944  2174-02-25 09:42:24  2038-01-19 03:14:07  1901-12-13 20:45:52  -49710d 06:28:15  +99421d 12:56:32
+
+    """
+  expect report(chip, span("2038-01-20", "2180-12-31"))
+    .contains("From        Correction\n2038-01-20  0\n2100-03-01  +1d\n\n")
+}
+
+test "an overflow on the leap day is one row, and isn't listed the day after" {
+  tick = TickLength { seconds: 86_400 }
+  chip = Model { ..signed_model(8, :every_fourth_year), epoch: day("2099-10-24"), tick }
+  expect last_table(chip, "2100-03-01", "2100-03-01") == """
+    signed 8-bit counter: 1 overflow, 0 wraps
+    Event               Tick  True time            Shown before         Shown                Jump   Correction
+    start                128  2100-03-01 00:00:00                       2099-06-18 00:00:00         +257d
+    overflow, leap day   128  2100-03-01 00:00:00  2100-02-28 00:00:00  2099-06-18 00:00:00  -255d  +257d
+
+    """
+  expect last_table(chip, "2100-03-02", "2100-03-02") == """
+    signed 8-bit counter: 0 overflows, 0 wraps
+    Event  Tick  True time            Shown before  Shown                Jump  Correction
+    start   129  2100-03-02 00:00:00                2099-06-19 00:00:00        +257d
+
+    """
+}
+
+test "an overflow before the span isn't listed or counted, even on the start's tick" {
+  model = Model { ..gps_model(), counter_widths: [], counter_formats: [:signed(10)] }
+  expect last_table(model, "2029-01-29", "2029-01-31") == """
+    signed 10-bit counter: 0 overflows, 0 wraps
+    Event  Tick  True time            Shown before  Shown                Jump  Correction
+    start  2560  2029-01-28 00:00:00                1970-03-15 00:00:00        +21504d
+
+    """
+}
+
+test "an overflow can jump to before the year 0" {
+  expect last_table(signed_model(37), "4147-01-01", "4147-12-31").lines().last()
+    == "overflow  68719476736  4147-08-20 07:32:16  4147-08-20 07:32:15  -0208-05-13 16:27:44  "
+      + "-1590728d 15:04:31  +1590728d 15:04:32"
+}
+
+test "a signed bit overflows and wraps by turns" {
+  model = Model {
+    ..signed_model(1),
+    epoch: day("2027-01-01"),
+    tick: TickLength { seconds: 86_400 },
+  }
+
+  expect last_table(model, "2027-01-01", "2027-01-04") == """
+    signed 1-bit counter: 2 overflows, 1 wrap
+    Event     Tick  True time            Shown before         Shown                Jump  Correction
+    start        0  2027-01-01 00:00:00                       2027-01-01 00:00:00        0
+    overflow     1  2027-01-02 00:00:00  2027-01-01 00:00:00  2026-12-31 00:00:00  -1d   +2d
+    wrap         2  2027-01-03 00:00:00  2026-12-31 00:00:00  2027-01-01 00:00:00  +1d   +2d
+    overflow     3  2027-01-04 00:00:00  2027-01-01 00:00:00  2026-12-31 00:00:00  -1d   +4d
+
+    """
 }
