@@ -2,7 +2,7 @@
 // written from SPEC.md and README.md on std's dates, and shares no arithmetic with the package.
 
 import grants
-import rollover { Calendar, Model, Span, TickLength }
+import rollover { Calendar, CounterFormat, Model, Span, TickLength }
 import system { FakeDisk }
 import time
 
@@ -23,9 +23,13 @@ fn day_count(calendar: Calendar, day: time.Date) -> Int {
 }
 
 fn day_text(calendar: Calendar, count: Int) -> Text {
-  if calendar is :gregorian { return "{time.Date.from_day_number(count)}" }
-  day = time.Date.from_day_number(date(2000, 1, 1).day_number() + count % 1461)
-  "{count / 1461 * 4 + day.year - 2000}-{day.month.zero_pad(2)}-{day.day.zero_pad(2)}"
+  // std has no year before 0, so both calendars are read off their cycle that starts in 2000.
+  (years, days) = if calendar is :gregorian { (400, 146_097) } else { (4, 1461) }
+  since_2000 = count - day_count(calendar, date(2000, 1, 1))
+  day = time.Date.from_day_number(date(2000, 1, 1).day_number() + since_2000.floor_mod(days))
+  year = day.year + since_2000.floor_div(days) * years
+  sign = if year < 0 { "-" } else { "" }
+  "{sign}{year.abs().zero_pad(4)}-{day.month.zero_pad(2)}-{day.day.zero_pad(2)}"
 }
 
 fn clock_text(nanoseconds: i128) -> Text {
@@ -44,10 +48,11 @@ fn offset_text(nanoseconds: i128) -> Text {
   (if nanoseconds < 0 { "-" } else { "+" }) + parts.join(" ")
 }
 
-// Nanoseconds from the start of the epoch's day until a number of ticks have passed.
+// Nanoseconds from the start of the epoch's day until a number of ticks have passed. A negative
+// number counts back.
 fn elapsed(model: Model, ticks: Int) -> i128 {
   i128(model.epoch_time.ms_since_midnight()) * 1_000_000
-    + i128(ticks) * model.tick.seconds * second / model.tick.divided_by
+    + (i128(ticks) * model.tick.seconds * second).floor_div(model.tick.divided_by)
 }
 
 fn true_day(model: Model, tick: Int) -> time.Date {
@@ -56,8 +61,8 @@ fn true_day(model: Model, tick: Int) -> time.Date {
 
 fn time_text(model: Model, calendar: Calendar, ticks: Int) -> Text {
   passed = elapsed(model, ticks)
-  count = day_count(calendar, model.epoch) + Int(passed / whole_day)
-  "{day_text(calendar, count)} {clock_text(passed % whole_day)}"
+  count = day_count(calendar, model.epoch) + Int(passed.floor_div(whole_day))
+  "{day_text(calendar, count)} {clock_text(passed.floor_mod(whole_day))}"
 }
 
 // How many more days the device's calendar has than the true one, from the epoch to a true day.
@@ -67,38 +72,50 @@ fn extra_days(model: Model, day: time.Date) -> Int {
     - (day.day_number() - model.epoch.day_number())
 }
 
-fn counter_lines(model: Model, width: Int, span: Span) -> List<Text> {
+// `count` is the number that the device holds, so it goes below zero if the counter is signed.
+fn counter_lines(model: Model, format: CounterFormat, span: Span) -> List<Text> {
+  (width, lowest) = match format {
+    :unsigned(bits) => (bits, i128(0))
+    :signed(bits) => (bits, -(i128(1) << (bits - 1)))
+  }
+
   opening = (span.first_day.day_number() - model.epoch.day_number()) * whole_day
-  var rows = List<Text>(), tick = 0, count = 0, count_before = 0, extra_before = 0, wraps = 0
+  var rows = List<Text>(), tick = 0, count = 0, count_before = 0, extra_before = 0
+  var wraps = 0, overflows = 0
   while true_day(model, tick) <= span.last_day {
     extra = extra_days(model, true_day(model, tick))
-    (is_wrap, is_leap_day) = (count < count_before, extra != extra_before)
+    (is_wrap, is_leap_day) = (count == 0 and count_before != 0, extra != extra_before)
+    is_overflow = count < 0 and count_before >= 0
 
     // The device holds this tick as the span opens if the next one comes later than that.
     is_start = rows.is_empty() and elapsed(model, tick + 1) > opening
-    is_listed = true_day(model, tick) >= span.first_day and (is_wrap or is_leap_day)
+    is_listed = true_day(model, tick) >= span.first_day and (is_wrap or is_overflow or is_leap_day)
     if is_start or is_listed {
       when = "{tick} {time_text(model, :gregorian, tick)}"
       shown = time_text(model, model.calendar, count)
       correction = offset_text(elapsed(model, tick) - elapsed(model, count) + extra * whole_day)
       if is_start { rows.push("start {when} {shown} {correction}") }
-      if is_listed and is_wrap {
-        label = if is_leap_day { "wrap, leap day" } else { "wrap" }
+      if is_listed and (is_wrap or is_overflow) {
+        label = (if is_wrap { "wrap" } else { "overflow" })
+          + if is_leap_day { ", leap day" } else { "" }
         before = time_text(model, model.calendar, count_before)
         jump = offset_text(elapsed(model, count) - elapsed(model, count_before))
         rows.push("{label} {when} {before} {shown} {jump} {correction}")
-        wraps += 1
+        if is_wrap { wraps += 1 } else { overflows += 1 }
       } else if is_listed {
         rows.push("leap day {when} {shown} {correction}")
       }
     }
 
     (tick, count_before, extra_before) = (tick + 1, count, extra)
-    count = if count + 1 == i128(1) << width { 0 } else { count + 1 }
+    count = if count + 1 == lowest + (i128(1) << width) { Int(lowest) } else { count + 1 }
   }
 
   if span.last_day < model.epoch { rows.push("No tick falls in the span.") }
-  ["{width}-bit counter: {wraps} wrap{if wraps == 1 { "" } else { "s" }}"] + rows
+  wrap_text = "{wraps} wrap{if wraps == 1 { "" } else { "s" }}"
+  overflow_text = "{overflows} overflow{if overflows == 1 { "" } else { "s" }}"
+  if format is :unsigned(_) { return ["{width}-bit counter: {wrap_text}"] + rows }
+  ["signed {width}-bit counter: {overflow_text}, {wrap_text}"] + rows
 }
 
 fn calendar_lines(model: Model, span: Span) -> List<Text> {
@@ -136,7 +153,8 @@ fn expected_lines(model: Model, span: Span) -> List<Text> {
 
   heading
     + calendar_lines(model, span)
-    + model.counter_widths.flat_map(width => counter_lines(model, width, span))
+    + model.counter_widths.flat_map(width => counter_lines(model, :unsigned(width), span))
+    + model.counter_formats.flat_map(format => counter_lines(model, format, span))
 }
 
 // This leaves out spacing and the tables' headings, which reports.tests covers.
@@ -155,10 +173,12 @@ fn check_reports(fleet: [Model], span: Span) {
   }
 }
 
+// It has an unsigned and a signed counter of each width.
 fn chip(widths: List<Int>, epoch: time.Date, seconds: Int, divided_by: Int = 1) -> Model {
   Model {
     name: "chip",
     counter_widths: widths,
+    counter_formats: widths.map(width => CounterFormat.signed(width)),
     epoch,
     tick: TickLength { seconds, divided_by },
     calendar: :every_fourth_year,
@@ -169,6 +189,16 @@ test "every leap day and wrap is listed, from the earliest epoch for eight thous
   slow = chip([2, 7, 64], date(1900, 3, 1), 100_000_000)
   fleet = [slow, Model { ..slow, name: "true", counter_widths: [9], calendar: :gregorian }]
   check_reports(fleet, Span(date(each(0, 2250), 1, 1), date(9990, 12, 31)))
+}
+
+test "a signed counter that jumps to before the year 0 is listed on both calendars" {
+  slow = Model { ..chip([11, 12], date(1900, 3, 1), 100_000_000), calendar: each(Calendar.all) }
+  check_reports([slow], Span(date(each(1900, 8400), 1, 1), date(9990, 12, 31)))
+}
+
+test "a signed counter steps back and forth across the start of the year 0" {
+  early = Model { ..chip([1, 4, 6], date(0, 1, 1), 10_000_000, 3), calendar: :gregorian }
+  check_reports([early], Span(date(0, 1, 1), date(20, 1, 1)))
 }
 
 test "a long table loses nothing between its pages" {
