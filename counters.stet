@@ -87,16 +87,19 @@ pub fn Counter.count_for(self, shown: DateTime) -> u64? {
   // The counter is never set to a value that it can't hold.
   claim if result is some(count) { count < 2.power(@width) }
 
-  spec instant = instant_of(@calendar, shown)
+  spec wanted = instant_of(@calendar, shown)
   claim (result is not none)
     == (@calendar.has(shown.date)
       and @timebase.instant_of(@lowest_number())
-        <= instant
+        <= wanted
         < @timebase.instant_of(@highest_number() + 1))
-  claim if result is some(count) { is_latest_tick(@timebase, @number_of(count), instant) }
+  claim if result is some(count) { is_latest_tick(@timebase, @number_of(count), wanted) }
 
-  number = try latest_tick(@timebase, @calendar, shown, @lowest_number())
-  if number > @highest_number() { return none }
+  if not @calendar.has(shown.date) { return none }
+  instant = instant_of(@calendar, shown)
+  if instant < @timebase.instant_of(@lowest_number()) { return none }
+  if instant >= @timebase.instant_of(@highest_number() + 1) { return none }
+  number = @timebase.last_tick_by(instant)
   u64(if number < 0 { number + @limit() } else { number })
 }
 
@@ -111,13 +114,16 @@ pub fn Counter.true_time(self, tick: Tick) -> DateTime {
 // Returns the latest tick that has come by a true time. It's none if the time is before the epoch,
 // is after the last Tick, or isn't in the true calendar.
 pub fn Counter.tick_at(self, true_time: DateTime) -> Tick? {
-  spec instant = instant_of(:gregorian, true_time)
+  spec wanted = instant_of(:gregorian, true_time)
   claim (result is not none)
     == (Calendar.gregorian.has(true_time.date)
-      and @timebase.epoch <= instant <= @timebase.instant_of(max_tick))
-  claim if result is some(tick) { is_latest_tick(@timebase, tick, instant) }
+      and @timebase.epoch <= wanted <= @timebase.instant_of(max_tick))
+  claim if result is some(tick) { is_latest_tick(@timebase, tick, wanted) }
 
-  Tick(try latest_tick(@timebase, :gregorian, true_time, 0))
+  if not Calendar.gregorian.has(true_time.date) { return none }
+  instant = instant_of(:gregorian, true_time)
+  if instant < @timebase.epoch or instant > @timebase.instant_of(max_tick) { return none }
+  @timebase.last_tick_by(instant)
 }
 
 // What a counter holds and shows at one tick, beside the truth.
@@ -181,41 +187,6 @@ pub fn Counter.correct(self, shown: DateTime, correction: Offset) -> DateTime? {
   time_at(@calendar, try Instant.of(sum))
 }
 
-fn latest_tick(
-  timebase: Timebase,
-  calendar: Calendar,
-  time: DateTime,
-  first: SignedTick,
-) -> SignedTick? {
-  claim (result is not none)
-    == (calendar.has(time.date)
-      and timebase.instant_of(first) <= instant_of(calendar, time) <= timebase.instant_of(max_tick))
-  claim if result is some(tick) {
-    tick >= first and is_latest_tick(timebase, tick, instant_of(calendar, time))
-  }
-
-  claim every tick: SignedTick {
-    if tick >= first
-        and calendar.has(time.date)
-        and timebase.instant_of(tick) == instant_of(calendar, time) {
-      result == some(tick)
-    }
-  }
-
-  // No two ticks share an instant, so the tick that's found is the only one that fits.
-  prove every a: SignedTick {
-    every b: SignedTick { (a < b) == (timebase.instant_of(a) < timebase.instant_of(b)) }
-  } by {
-    // Ticks are at least a nanosecond apart.
-    later_ticks_come_later(timebase, a, b)
-  }
-
-  instant = instant_of(calendar, time)
-  if not calendar.has(time.date) { return none }
-  if instant < timebase.instant_of(first) or instant > timebase.instant_of(max_tick) { return none }
-  timebase.last_tick_by(instant)
-}
-
 // Whether the ticks that have come by an instant are exactly those up to `latest`.
 pub spec fn is_latest_tick(timebase: Timebase, latest: Int, instant: Int) -> Bool {
   every tick: SignedTick { (tick <= latest) == (timebase.instant_of(tick) <= instant) }
@@ -224,10 +195,19 @@ pub spec fn is_latest_tick(timebase: Timebase, latest: Int, instant: Int) -> Boo
 pub proof fn shown_time_converts_back(counter: Counter, count: u64) {
   require count < 2.power(counter.width)
   claim counter.count_for(counter.shown_time(count)) == some(count)
+
+  // No two ticks share an instant, so the number that's found is the only one that fits.
+  spec number = counter.number_of(count)
+  later_ticks_come_later(counter.timebase, number, counter.lowest_number())
+  later_ticks_come_later(counter.timebase, number, counter.highest_number() + 1)
+  later_ticks_come_later(counter.timebase, number, number + 1)
 }
 
 pub proof fn true_time_converts_back(counter: Counter, tick: Tick) {
   claim counter.tick_at(counter.true_time(tick)) == some(tick)
+
+  later_ticks_come_later(counter.timebase, max_tick, tick)
+  later_ticks_come_later(counter.timebase, tick, min(tick + 1, max_tick))
 }
 
 pub proof fn correction_gives_true_time(counter: Counter, tick: Tick) {
