@@ -4,7 +4,7 @@ must only panic explicitly
 
 import ./calendar { Calendar, first_of_march, first_slip_is_in_march_2100, numbers_follow_dates }
 import ./instants { DateTime, Instant, Offset, instant_of, nanoseconds_per_day, time_at }
-import ./ticks { SignedTick, Tick, Timebase, later_ticks_come_later, max_tick }
+import ./ticks { SignedTick, Tick, Timebase, later_ticks_come_later, max_tick, min_signed_tick }
 
 pub const max_width = 64
 
@@ -84,6 +84,8 @@ pub fn Counter.shown_time(self, count: u64) -> DateTime {
 // Returns the value to which the device would set the counter for a time, which is rounded down to
 // a tick. It's none if the time is outside the counter's range, or isn't in the device's calendar.
 pub fn Counter.count_for(self, shown: DateTime) -> u64? {
+  claim never panics
+
   // The counter is never set to a value that it can't hold.
   claim if result is some(count) { count < 2.power(@width) }
 
@@ -99,6 +101,8 @@ pub fn Counter.count_for(self, shown: DateTime) -> u64? {
   instant = instant_of(@calendar, shown)
   if instant < @timebase.instant_of(@lowest_number()) { return none }
   if instant >= @timebase.instant_of(@highest_number() + 1) { return none }
+  proof later_ticks_come_later(@timebase, @lowest_number(), min_signed_tick)
+  proof later_ticks_come_later(@timebase, max_tick, @highest_number() + 1)
   number = @timebase.last_tick_by(instant)
   u64(if number < 0 { number + @limit() } else { number })
 }

@@ -2,10 +2,10 @@
 
 import ./calendar { numbers_follow_dates }
 import ./counters { Counter }
-import ./events { Events, has_event, overflows, returns_to_zero }
-import ./instants { date_from }
+import ./events { Event, Events, has_event, overflows, returns_to_zero }
+import ./instants { date_from, instant_of }
 import ./spans { Span }
-import ./ticks { Tick, ticks_pass_evenly }
+import ./ticks { Tick, later_ticks_come_later, ticks_pass_evenly }
 
 // Stepping through a span's events finds each wrap on the span's days once, in order, and finds no
 // others.
@@ -100,6 +100,44 @@ proof fn span_is_whole_days(counter: Counter, span: Span, tick: Tick) {
   spec date = counter.true_time(tick).date
   numbers_follow_dates(:gregorian, date, date_from(span.first_day))
   numbers_follow_dates(:gregorian, date, date_from(span.last_day))
+}
+
+// A false all-clear is the harm. A display goes back in time just when a signed counter overflows
+// or an unsigned one wraps, and at any other tick it goes forward.
+pub proof fn display_goes_back_only_at_events(counter: Counter, tick: Tick) {
+  require tick > 0
+
+  spec before = instant_of(counter.calendar, counter.reading(tick - 1).shown_time)
+  spec after = instant_of(counter.calendar, counter.reading(tick).shown_time)
+  claim if overflows(counter, tick) or (not counter.is_signed and returns_to_zero(counter, tick)) {
+    after < before
+  } else {
+    after > before
+  }
+
+  later_ticks_come_later(
+    counter.timebase,
+    counter.reading(tick - 1).number(),
+    counter.reading(tick).number(),
+  )
+  later_ticks_come_later(
+    counter.timebase,
+    counter.reading(tick).number(),
+    counter.reading(tick - 1).number(),
+  )
+}
+
+// A row has room for one jump, which is the time shown less the time shown a tick before.
+pub proof fn jump_is_what_the_display_does(counter: Counter, event: Event) {
+  require event.is_true_of(counter)
+  claim event.wrap is none or event.overflow is none
+  claim if (event.wrap else event.overflow) is some(step) {
+    event.reading.tick > 0
+      and step.shown_before == counter.reading(event.reading.tick - 1).shown_time
+      and step.jump.nanoseconds
+        == instant_of(counter.calendar, event.reading.shown_time)
+          - instant_of(counter.calendar, step.shown_before)
+  }
 }
 
 // An engineer applies one correction until the next event, so it mustn't change before then. Only
