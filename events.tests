@@ -180,3 +180,10 @@ test "a signed counter's events are those of a number that's stepped one tick at
 
   expect events.overflow_count() == 0 and events.wrap_count() == 0 and events.next() is none
 }
+
+test "a caller who builds an unsigned counter's event can leave out what signed counters added" {
+  [event] = Events(gps_weeks(), span("2019-04-07", "2019-04-07")).list() else panic("one wrap")
+  Reading { tick, count, shown_time, true_time, correction, calendar_days, .. } = event.reading
+  reading = Reading { tick, count, shown_time, true_time, correction, calendar_days }
+  expect event == Event { reading, wrap: event.wrap, is_slip: false }
+}

@@ -36,3 +36,14 @@ check "wraps on their ticks" \
   "$(awk '$1 == "wrap" && $2 == ++n * 262144 { right++ } END { print right, n }' reports/large.txt)" \
   "$wraps $wraps"
 check "leap days" "$(grep -c '^leap day' reports/large.txt)" 60
+
+# A signed counter overflows halfway to each wrap, so the two kinds of row take turns.
+../rehearse s19 signed
+rows=$wraps
+check "signed heading" "$(grep -- '-bit counter' reports/signed.txt)" \
+  "signed 19-bit counter: $(((rows + 1) / 2)) overflows, $((rows / 2)) wraps"
+check "overflows and wraps on their ticks" \
+  "$(awk '/^(overflow|wrap) / { n++; right += $2 == n * 262144 && $1 == (n % 2 ? "overflow" : "wrap") }
+    END { print right, n }' reports/signed.txt)" \
+  "$rows $rows"
+check "signed leap days" "$(grep -c '^leap day' reports/signed.txt)" 60

@@ -1,5 +1,6 @@
 // The program that test/real_disk.sh runs. It rehearses a model of each name that it's given, with
-// counters of the given width, and writes the reports into ./reports.
+// a counter of the given width, and writes the reports into ./reports. A width such as s18 is
+// signed.
 
 import grants
 import rollover { Model, Span, TickLength }
@@ -7,11 +8,12 @@ import time
 
 fn main() {
   args = Env.args()
-  width = args.first()?.to_int() else panic("the first argument is a width")
+  format = "{args.first() else panic("the first argument is a width")}"
+  width = format.trim_prefix("s").to_int() else panic("the first argument is a width")
   epoch = time.Date { year: 1970, month: 1, day: 1 }
   fleet = args[1..].map(name => Model {
     name: "{name}",
-    counter_widths: [width],
+    counter_formats: [if format.starts_with("s") { :signed(width) } else { :unsigned(width) }],
     epoch,
     tick: TickLength { seconds: 1 },
     calendar: :every_fourth_year,
