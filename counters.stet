@@ -203,12 +203,7 @@ pub proof fn shown_time_converts_back(counter: Counter, count: u64) {
   // No two ticks share an instant, so the number that's found is the only one that fits.
   spec number = counter.number_of(count)
   later_ticks_come_later(counter.timebase, number, counter.lowest_number())
-  later_ticks_come_later(counter.timebase, number, counter.highest_number() + 1)
   later_ticks_come_later(counter.timebase, number, number + 1)
-  spec shown = counter.shown_time(count)
-  prove counter.lowest_number() <= number <= counter.highest_number()
-  prove counter.count_for(shown) is not none
-  prove counter.count_for(shown) is some(found) and counter.number_of(found) == number
 }
 
 pub proof fn true_time_converts_back(counter: Counter, tick: Tick) {
@@ -236,11 +231,6 @@ pub proof fn correction_starts_in_march_2100(counter: Counter, tick: Tick) {
     (days == 1) == (first_of_march(2100) <= date < first_of_march(2200))
   }
 
-  // The true date is never before the epoch, even when the shown one is.
-  spec epoch = time_at(:gregorian, counter.timebase.epoch).date
-  numbers_follow_dates(:gregorian, date, epoch)
-  prove epoch <= date
-  prove days == counter.calendar.days_behind(date)
   if counter.calendar is :every_fourth_year { first_slip_is_in_march_2100(date) }
 }
 

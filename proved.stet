@@ -23,6 +23,8 @@ pub fn wrap_ticks(counter: Counter, span: Span) -> List<Tick> {
   loop {
     decreases events.ticks_left()
     invariant found.size + events.wrap_count() == all.wrap_count()
+
+    // Stepping never leaves the span.
     invariant every tick: Tick {
       if events.covers(tick) { all.covers(tick) }
     }
@@ -32,6 +34,7 @@ pub fn wrap_ticks(counter: Counter, span: Span) -> List<Tick> {
         == (all.covers(tick) and not events.covers(tick) and returns_to_zero(counter, tick))
     }
 
+    // What's found comes before what's left, which keeps the list in order.
     invariant every i in 0..found.size {
       every tick: Tick {
         if events.covers(tick) { found[i] < tick }
@@ -64,6 +67,8 @@ pub fn overflow_ticks(counter: Counter, span: Span) -> List<Tick> {
   loop {
     decreases events.ticks_left()
     invariant found.size + events.overflow_count() == all.overflow_count()
+
+    // Stepping never leaves the span.
     invariant every tick: Tick {
       if events.covers(tick) { all.covers(tick) }
     }
@@ -72,6 +77,7 @@ pub fn overflow_ticks(counter: Counter, span: Span) -> List<Tick> {
       found.has(tick) == (all.covers(tick) and not events.covers(tick) and overflows(counter, tick))
     }
 
+    // What's found comes before what's left, which keeps the list in order.
     invariant every i in 0..found.size {
       every tick: Tick {
         if events.covers(tick) { found[i] < tick }
