@@ -1,7 +1,7 @@
 # Notes
 
 ## Open questions
-None.
+- **Is it all right that one kind of caller needs an edit for signed counters?** The ticket asks both for new facts in a model, a reading and an event, and that no program need an edit. The new fields have defaults, so code that builds or reads those records compiles as it is. But Stet refuses a pattern that lists every old field of a `Model`, a `Reading` or an `Event` with no `..`, so that has to gain one. The alternative is a second set of types for signed counters.
 
 ## Rules that must always hold
 1. Converting a counter to a date and back gives the same counter, for every value below the limit of its width, whether it's signed or not.

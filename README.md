@@ -1,5 +1,5 @@
 # rollover
-Shows, ahead of time, what a metering device's clock will display when its counters wrap. Give it a list of models, a span of days and a folder. It writes one report for each model, with every wrap, the jump that's shown and the correction to apply. A chip that treats every fourth year as a leap year needs one more day from 1 March 2100, and its report says so. That day is on top of any correction for wraps.
+Shows, ahead of time, what a metering device's clock will display when its counters wrap or overflow. Give it a list of models, a span of days and a folder. It writes one report for each model, with every wrap and overflow, the jump that's shown and the correction to apply. A chip that treats every fourth year as a leap year needs one more day from 1 March 2100, and its report says so. That day is on top of any correction for wraps and overflows.
 
 ## Using it
 Add the package with `stet add DIR fleet/rollover`, and put `may use files` below its entry in package.stet. This program also needs `may edit reports` in its own limits.
@@ -38,19 +38,46 @@ leap day  4107542400  2100-03-01 00:00:00                       2100-02-29 00:00
 wrap      4294967296  2106-02-07 06:28:16  2106-02-06 06:28:15  1970-01-01 00:00:00  -49710d 06:28:15  +49711d 06:28:16
 ```
 
-Add a row's correction to the shown time, **counting days on the device's own calendar**, until the next row. demo/main.stet rehearses a fleet of three models.
+Add a row's correction to the shown time, **counting days on the device's own calendar**, until the next row. demo/main.stet rehearses a fleet of four models.
 
-The `start` row is the tick that the device holds as the span opens: the last one at or before 00:00:00 on the first day. So its true time can be before the span. If the span opens before the epoch, `start` is tick 0, and if it ends before the epoch too, the table only says "No tick falls in the span." A wrap or a leap day has its own row, after `start`, just when its tick is inside the span, and only those wraps are counted.
+The `start` row is the tick that the device holds as the span opens: the last one at or before 00:00:00 on the first day. So its true time can be before the span. If the span opens before the epoch, `start` is tick 0, and if it ends before the epoch too, the table only says "No tick falls in the span." A wrap, an overflow or a leap day has its own row, after `start`, just when its tick is inside the span, and only those wraps and overflows are counted.
 
 If a tick isn't a whole number of nanoseconds, a row's correction may be a nanosecond out at later ticks. That can cross midnight: a count of sixtieths of a second from 1970 is corrected to 1972-12-31 23:59:59.999999999 as 1973 begins. A tick's own correction, which `counter.reading(tick)` gives, is exact.
 
 A narrow, fast counter can wrap billions of times, and every wrap gets a row. The package has no limit of its own on that, and a caller's deadline doesn't stop it. So give the folder a size limit, as above.
 
+## Signed counters and the year 2038
+Many meters keep seconds from 1970 in a signed 32-bit counter. Describe one with `counter_formats`:
+
+```stet
+meter = Model {
+  name: "EM-300",
+  counter_formats: [:signed(32)],
+  epoch: time.Date { year: 1970, month: 1, day: 1 },
+  tick: TickLength { seconds: 1 },
+  calendar: :gregorian,
+}
+```
+
+Its report for 2027 to 2060 ends with:
+
+```text
+signed 32-bit counter: 1 overflow, 0 wraps
+Event           Tick  True time            Shown before         Shown                Jump              Correction
+start     1798761600  2027-01-01 00:00:00                       2027-01-01 00:00:00                    0
+overflow  2147483648  2038-01-19 03:14:08  2038-01-19 03:14:07  1901-12-13 20:45:52  -49710d 06:28:15  +49710d 06:28:16
+```
+
+A signed counter's bits count up from zero like any other's, and you give and get its value as those bits. A value of half the limit or more stands for itself less the limit. That number is negative, and shows a time that many ticks before the epoch, on the device's own calendar. Years go on back through 0 to -1, and print as in -0208-05-13. **A device that clamps or rejects a negative number isn't modeled.**
+
+An *overflow* is the step from the highest number to the lowest. It isn't a wrap. A signed counter wraps later, from -1 to zero, and its display then just moves on a tick.
+
 ## A model
 | Field | What it holds |
 |-|-|
 | `name` | Anything but a blank. The report is NAME.txt, with `_` for a leading dot, a character that's unsafe to print or any of `/\:*?"<>\|`. A name that Windows reserves gets `_` in front, as below. NAME is cut short if it's over 251 bytes, counting that `_`. |
-| `counter_widths` | One or more widths, of 1 to 64 bits. Each is a counter of its own, which counts every tick and doesn't carry into another. |
+| `counter_widths` | Widths of 1 to 64 bits. Each is an unsigned counter of its own, which counts every tick and doesn't carry into another. |
+| `counter_formats` | Counters of either kind and those widths, in any order, such as `[:signed(32), :unsigned(32), :signed(64)]`. They come after any in `counter_widths`. Either list may be left out, but a model needs at least one counter. |
 | `epoch`, `epoch_time` | When the counters held zero, in UTC. The time is midnight if it's left out. |
 | `tick` | 1 to 100,000,000 `seconds`, `divided_by` 1 to 1,000,000,000. A watch crystal is `TickLength { seconds: 1, divided_by: 32_768 }`. A tick can't be under a nanosecond, as that of NTP's 64-bit stamp is. |
 | `calendar` | `:gregorian` or `:every_fourth_year`. The second needs an epoch from 1 March 1900 to 28 February 2100. |
@@ -60,37 +87,43 @@ So that reports can be copied to Windows, a file's name gets `_` in front if the
 `write_reports` returns the files' names. It fails with `InvalidModel`, or with `NameClash` if two models would share a file, before it writes anything. So one such model stops its whole fleet. Files aren't numbered, so rename one of a pair such as "EM/B" and "EM_B", or "mW-1" and "MW-1". If a save fails, it stops with that `io.Error`. `Span` fails with `BackwardSpan` if its last day is before its first.
 
 ## The numbers behind a report
-`model.counters()` returns a `Counter` for each width.
+`model.counters()` returns a `Counter` for each of the model's, in order. It has a `width` and `is_signed`.
 
 | Call | What it returns |
 |-|-|
 | `counter.shown_time(count)`, `counter.count_for(shown)` | What the device displays for a value, and the reverse. The value has to be below `counter.limit()`. |
+| `counter.number_of(count)` | The number that a value stands for, from `counter.lowest_number()` to `counter.highest_number()`. |
 | `counter.true_time(tick)`, `counter.tick_at(time)` | When a tick really comes, and the reverse. |
-| `counter.reading(tick)` | The value, both times and the correction. |
+| `counter.reading(tick)` | The value, both times and the correction. Its `number()` is what the value stands for. |
 | `counter.correct(shown, correction)` | The shown time with a correction added. |
-| `Events(counter, span)` | The wraps and leap days, to loop over. Its `wrap_count()` is instant. |
+| `Events(counter, span)` | The wraps, overflows and leap days, to loop over. An event's `wrap`, `overflow` and `is_slip` say which it is. `wrap_count()` and `overflow_count()` are instant. |
 
 ## What's proved
+These hold for signed and unsigned counters of every width.
+
 **Counters and dates**
 - Converting a counter to a date and back gives the same counter, for every value below the limit of its width. The same goes for a tick and its true date.
-- `count_for` gives a value for just the times from the epoch until the first wrap that are in the device's calendar. It's always below the limit. A time between two ticks gets the earlier one, from `tick_at` too.
+- A value stands for itself, or for itself less the limit if the counter is signed and it's half the limit or more. It shows the time that many ticks from the epoch, rounded down to a nanosecond, on the device's calendar.
+- `count_for` gives a value for just the times in the device's calendar from the lowest number's until the tick after the highest number's. It's always below the limit. A time between two ticks gets the earlier one, from `tick_at` too.
 - Tick 0 comes at the model's epoch, and each later tick comes that many tick lengths after it, rounded down to a nanosecond.
-- Both calendars count their days one after another, by their leap years and the lengths of their months.
-- A model is accepted exactly when it's within the limits above, and its counters have its widths, epoch, tick and calendar.
+- Both calendars count their days one after another, by their leap years and the lengths of their months, before the year 0 too.
+- A model is accepted exactly when it's within the limits above, and its counters have its widths and kinds in order, and its epoch, tick and calendar.
 
 **Corrections**
 - For a chip that leaps every fourth year, the calendar's correction is zero before 1 March 2100, and one day exactly from then until 1 March 2200. On the true calendar it's always zero.
-- A device shows the true time until its first wrap, or for such a chip until 1 March 2100 if that's sooner.
+- A device shows the true time until its first wrap or overflow, or for such a chip until 1 March 2100 if that's sooner.
 - Adding the correction for a tick to the time that's shown gives the true time.
-- `correct` adds any correction to any time in the device's calendar, counting days on that calendar, if the sum is between the true years 0 and 10²¹.
-- A correction stays the same until the next wrap or leap day. If a tick isn't a whole number of nanoseconds, it stays within one.
+- `correct` adds any correction to any time in the device's calendar, counting days on that calendar, if the sum is between the true years 0 and 10²¹. For a signed counter, the sum can go back to the year -10²¹.
+- A correction stays the same until the next wrap, overflow or leap day. If a tick isn't a whole number of nanoseconds, it stays within one.
 
 **Events**
 - Stepping through a span finds a wrap at each tick on the span's days where the counter returns to zero, once and in order, and nowhere else. It also finds each tick where the calendar's correction changes, and it always comes to an end.
-- `wrap_count` is the number of those wraps, and each one jumps from the time of the counter's highest value back to the epoch.
+- In the same way, it finds an overflow at just those ticks where a signed counter goes from its highest number to its lowest. No tick has both a wrap and an overflow.
+- `wrap_count` and `overflow_count` are the numbers of those. Each one's jump is the time shown less the time shown a tick before, and a wrap's ends at the epoch.
+- A display goes back in time just when a signed counter overflows or an unsigned one wraps. At every other tick it goes forward.
 
 **Reports**
-- A report has a table for each counter, in order. Unless the span ends before the epoch, the table starts with the last tick at or before the span's opening, or with tick 0 if that comes later. Then it has a row for each wrap and leap day whose tick is inside the span, once and in order, and no others. Each row holds the right values for its tick.
+- A report has a table for each counter, in order. Unless the span ends before the epoch, the table starts with the last tick at or before the span's opening, or with tick 0 if that comes later. Then it has a row for each wrap, overflow and leap day whose tick is inside the span, once and in order, and no others. Each row holds the right values for its tick.
 - At every moment of the span from the epoch on, a counter's table has a row in force. That row's correction is the one for the tick that the device holds then, to within a nanosecond.
 - For a chip that leaps every fourth year, the list behind the calendar's table is worked out for the span's days from the epoch on, and gives the right correction for each of them.
 - If `write_reports` succeeds, it has made one save for each model, under that model's name, and laid out that model's report during it. No save failed, and no two names clash.
@@ -107,8 +140,8 @@ They follow a counter's rows until a page of them is turned into text, and the c
 They rely on std and unicode, to keep a save inside the folder, to make it whole or not at all, and to say which names differ only in case or in how an accent was typed.
 
 ## What's only tested
-- **The text of a report,** which includes its heading, its labels, and each printed count of wraps, date and correction. tests/stepped_device.tests compares saved reports, line by line, with those of a device that's stepped one tick at a time on std's dates. Spacing and pages are tested on fixed reports.
+- **The text of a report,** which includes its heading, its labels, and each printed count of wraps or overflows, date and correction. tests/stepped_device.tests compares saved reports, line by line, with those of a device that's stepped one tick at a time on std's dates. Spacing and pages are tested on fixed reports.
 - **Names and messages:** that a file's name keeps a model's other characters and loses those that are unsafe to print, that the `_` for Windows goes in front of the listed names and no others, that a pair of models is refused just when a disk that ignores case would give them one file, and what each refusal says.
-- **The disk.** Tests show that reports are saved on a disk that works. Simulations test that no report is left half written when the disk fails, or when rehearsals share a folder. test/real_disk.sh tries links that lead out of the folder, a long name, and a report of nearly a million wraps. Nothing has been run on Windows.
+- **The disk.** Tests show that reports are saved on a disk that works. Simulations test that no report is left half written when the disk fails, or when rehearsals share a folder. test/real_disk.sh tries links that lead out of the folder, a long name, and a report of nearly a million rows for each kind of counter. Nothing has been run on Windows.
 
-That a value is below its counter's limit is checked on every call of `shown_time`.
+That a value is below its counter's limit is checked on every call of `shown_time` and `number_of`.

@@ -23,8 +23,9 @@ import ./ticks
 // Every model is checked before anything is written. If a save fails, the earlier models have their
 // new reports, and no file is half written.
 //
-// A report has a row for every wrap, and a narrow, fast counter can have billions. To bound a
-// report, limit the folder with `with_max_file_size`, or look at `Events.wrap_count` first.
+// A report has a row for every wrap and overflow, and a narrow, fast counter can have billions. To
+// bound a report, limit the folder with `with_max_file_size`, or look at `Events.wrap_count` and
+// `Events.overflow_count` first.
 pub fn write_reports(folder: grants.Writable, fleet: [Model], span: Span) -> List<Text>
     fails InvalidModel | NameClash | io.Error uses files {
   claim never uses files except [grants.Writable.save_with]

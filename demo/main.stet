@@ -14,6 +14,13 @@ const fleet: List<Model> = [
     calendar: :every_fourth_year,
   },
   Model {
+    name: "EM-300",
+    counter_formats: [:signed(32)],
+    epoch: time.Date { year: 1970, month: 1, day: 1 },
+    tick: TickLength { seconds: 1 },
+    calendar: :gregorian,
+  },
+  Model {
     name: "GPS week stamp",
     counter_widths: [10, 13],
     epoch: time.Date { year: 1980, month: 1, day: 6 },

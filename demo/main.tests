@@ -9,6 +9,7 @@ test "the demo writes a report for each model, and nothing outside its folder" {
 
   paths: List<Text> = [
     "reports/EM-200.txt",
+    "reports/EM-300.txt",
     "reports/GPS week stamp.txt",
     "reports/Flow logger 7_B.txt",
   ]
