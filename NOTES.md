@@ -1,7 +1,7 @@
 # Notes
 
 ## Open questions
-- **Is it all right that one kind of caller needs an edit for signed counters?** The ticket asks both for new facts in a model, a reading and an event, and that no program need an edit. The new fields have defaults, so code that builds or reads those records compiles as it is. But Stet refuses a pattern that lists every old field of a `Model`, a `Reading` or an `Event` with no `..`, so that has to gain one. The alternative is a second set of types for signed counters.
+- **Is `_overview.txt` the right file for a model that's called "overview"?** Its report used to be overview.txt, which the overview would now replace, against rule 6. The ticket doesn't say what to do. So that report gets `_` in front, as one for "AUX" does, and the fleet still gets all its reports and its overview. The cost is that the file's name changes, and that "overview" now clashes with "_overview". The alternatives are to refuse such a fleet, or to save no overview for it.
 
 ## Rules that must always hold
 1. Converting a counter to a date and back gives the same counter, for every value below the limit of its width, whether it's signed or not.
@@ -14,6 +14,9 @@
 8. A wrap or an overflow is listed and counted only if its tick is inside the span.
 9. No report gets a file name that Windows reserves, by the owner's list, on any system.
 10. An overflow is reported exactly at each tick in the span where a signed counter goes from its highest number to its lowest, and nowhere else.
+11. The overview has exactly one row for each model of the fleet. Rows go by first change, earliest first, and those with none come last. Ties keep the fleet's order.
+12. A model's first change is an event inside the span, and none of its counters has an earlier one that counts. An overflow, a leap day and an unsigned counter's wrap count. A signed counter's wrap alone doesn't.
+13. The overview is saved last, and only if all the reports were.
 
 ## Other rules
 - A chip that leaps every fourth year is refused, and its fleet with it, unless its epoch is from 1 March 1900 to 28 February 2100.
@@ -38,5 +41,11 @@
 - Only the names on the owner's list get the `_` for Windows.
 - Whether Windows reserves a name is judged after its characters are replaced and it's cut short. So "AUX", 300 spaces and "x" gets the `_`, since the cut leaves only spaces after AUX.
 - Names are compared for a clash with their `_` for Windows, so "AUX" clashes with "_aux".
-- A symbolic link or a folder that has a report's name isn't replaced. That save fails, even if the link stays inside the granted folder.
-- Reports of models that aren't in the fleet are left in the folder.
+- A symbolic link or a folder that has a report's name, or the overview's, isn't replaced. That save fails, even if the link stays inside the granted folder.
+- Reports of models that aren't in the fleet are left in the folder. Only overview.txt is always replaced, whatever it holds.
+- A report's name gets a `_` if it would clash with overview.txt, so "Overview" gets _Overview.txt, and clashes with "_overview".
+- If a signed counter wraps on a leap day's tick, that counts as a change, and the overview gives the row's whole label, "wrap, leap day".
+- First changes are compared to the nanosecond.
+- The overview doesn't repeat its headings, however many rows it has.
+- A rehearsal that fails leaves the last overview, even beside newer reports. Rehearsals that share a folder at the same time may leave one's overview beside another's reports.
+- A caller's pattern that lists every field of a `Model`, a `Reading` or an `Event` from before signed counters needs a `..`.
