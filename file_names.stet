@@ -1,4 +1,4 @@
-// Names the file that holds each model's report.
+// Names the file that holds each model's report, and the overview's.
 
 must only panic explicitly
 
@@ -9,6 +9,8 @@ import ./models { Model }
 const max_name_bytes = 255
 
 const extension = ".txt"
+
+pub const overview_name = "overview.txt"
 
 // Two models whose reports would replace each other.
 pub data NameClash { first: Text, second: Text }
@@ -39,9 +41,7 @@ pub fn for_fleet(fleet: [Model]) -> List<Text> fails NameClash {
     }
 
     name = file_name(model.name)
-
-    // `name_key` trims its text, but a disk keeps a space at the start of a name.
-    key = unicode.name_key("/" + name)
+    key = disk_key(name)
     if owners.get(key) is some(first) { fail NameClash { first, second: model.name } }
     owners[key] = model.name
     names.push(name)
@@ -70,8 +70,12 @@ pub fn file_name(model_name: Str) -> Text {
 
   // The name is judged once it's cut short, since that can leave only spaces after a device's name.
   file = with_extension(name)
-  if is_windows_device(file) { with_extension("_" + name) } else { file }
+  is_taken = is_windows_device(file) or disk_key(file) == disk_key(overview_name)
+  if is_taken { with_extension("_" + name) } else { file }
 }
+
+// `name_key` trims its text, but a disk keeps a space at the start of a name.
+fn disk_key(name: Str) -> Text { unicode.name_key("/" + name) }
 
 fn with_extension(name: Str) -> Text {
   name.first_bytes(max_name_bytes - extension.size) + extension

@@ -74,6 +74,27 @@ test "a name that's cut short to a device's gets the _ too" {
   expect file_name(spaced + "x") == "{spaced}x.txt"
 }
 
+test "the overview's name gets a _, in any mix of cases" {
+  for upper_bits in 0..256 {
+    var name = ""
+    for i, byte in "overview".bytes {
+      name.push_char(Char(if (upper_bits >> i) % 2 == 1 { byte.upper_ascii() } else { byte }))
+    }
+
+    expect file_name(name) == "_{name}.txt"
+  }
+}
+
+test "a name that only resembles the overview's is left alone" {
+  name = each(" overview", "overview ", "overview.txt", "overview.2", "overviews", "övervíew")
+  expect file_name(name) == "{name}.txt"
+}
+
+test "the _ for the overview can make two names clash" {
+  fleet = ["Overview", "_overview"].map(name => Model { ..unix_model(8), name })
+  expect for_fleet(fleet) fails NameClash { first: "Overview", second: "_overview" }
+}
+
 test "an ASCII character is kept unless README.md says that it's replaced" {
   for code in 0..128 {
     c = Char(u8(code))
