@@ -109,7 +109,7 @@ type Row = start(Reading) | event(Event)
 
 // Returns the reading that the device holds as the span opens, whose tick may be from before the
 // span. If the span opens before the epoch it's tick 0's, and if it ends before then there's none.
-fn start_reading(counter: Counter, span: Span) -> Reading? {
+pub fn start_reading(counter: Counter, span: Span) -> Reading? {
   claim (result is none) == (span.end() <= counter.timebase.epoch)
   claim if result is some(start) {
     start == counter.reading(start.tick)
@@ -227,10 +227,14 @@ fn render_counter<E>(counter: Counter, span: Span, add: fn([u8]) fails E) fails 
 }
 
 fn table_heading(events: Events) -> Text {
-  name = "{events.counter.width}-bit counter"
+  name = "{counter_name(events.counter)} counter"
   wraps = counted(events.wrap_count(), "wrap")
   if not events.counter.is_signed { return "{name}: {wraps}" }
-  "signed {name}: {counted(events.overflow_count(), "overflow")}, {wraps}"
+  "{name}: {counted(events.overflow_count(), "overflow")}, {wraps}"
+}
+
+pub fn counter_name(counter: Counter) -> Text {
+  "{if counter.is_signed { "signed " } else { "" }}{counter.width}-bit"
 }
 
 fn counted(count: i128, noun: Str) -> Text { "{count} {noun}{if count == 1 { "" } else { "s" }}" }
@@ -253,7 +257,7 @@ fn Row.cells(self) -> List<Text> {
   }
 }
 
-fn label(event: Event) -> Str {
+pub fn label(event: Event) -> Str {
   if event.overflow is not none {
     return if event.is_slip { "overflow, leap day" } else { "overflow" }
   }

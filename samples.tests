@@ -35,6 +35,21 @@ pub fn gps_model() -> Model {
   Model { ..unix_model(10), epoch: day("1980-01-06"), tick: TickLength { seconds: 7 * 86_400 } }
 }
 
+// Four models, in no order of urgency.
+pub fn mixed_fleet() -> List<Model> {
+  [
+    Model { ..gps_model(), name: "GPS week stamp", counter_widths: [10, 13] },
+    Model {
+      ..unix_model(47, :every_fourth_year),
+      name: "Flow logger 7/B",
+      epoch: day("2000-01-01"),
+      tick: TickLength { seconds: 1, divided_by: 32_768 },
+    },
+    Model { ..signed_model(32), name: "EM-300" },
+    Model { ..unix_model(32, :every_fourth_year), name: "EM-200", counter_widths: [32, 31] },
+  ]
+}
+
 pub fn unix_counter(width: Int, calendar: Calendar = :gregorian) -> Counter {
   unix_model(width, calendar).counters()[0]
 }
