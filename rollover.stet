@@ -1,4 +1,5 @@
-// Rehearses the rollovers of metering devices' counters, and writes a report for each model.
+// Rehearses the rollovers of metering devices' counters, and writes a report for each model and an
+// overview of the fleet.
 
 pub module
 
@@ -13,22 +14,24 @@ import ./events
 import ./file_names
 import ./instants
 import ./models
+import ./overview
 import ./reports
 import ./spans
 import ./ticks
 
 // Writes one report for each model into the folder, which has to exist, and returns the files'
-// names in the order of the models. A report replaces any file of the same name.
+// names in the order of the models. A report replaces any file of the same name. Last of all it
+// saves overview.txt, which says which model needs attention first, and isn't among those names.
 //
 // Every model is checked before anything is written. If a save fails, the earlier models have their
-// new reports, and no file is half written.
+// new reports, and no file is half written. The overview is saved only if all the reports were.
 //
 // A report has a row for every wrap and overflow, and a narrow, fast counter can have billions. To
 // bound a report, limit the folder with `with_max_file_size`, or look at `Events.wrap_count` and
 // `Events.overflow_count` first.
 pub fn write_reports(folder: grants.Writable, fleet: [Model], span: Span) -> List<Text>
     fails InvalidModel | NameClash | io.Error uses files {
-  claim never uses files except [grants.Writable.save_with]
+  claim never uses files except [grants.Writable.save_with, grants.Writable.save]
   claim before grants.Writable.save_with(_, name, _) { file_names.is_plain_name(name) }
   claim before grants.Writable.save_with(_, name, _) { not file_names.is_reserved_by_windows(name) }
 
@@ -55,12 +58,29 @@ pub fn write_reports(folder: grants.Writable, fleet: [Model], span: Span) -> Lis
       and result == fleet.map(model => file_names.file_name(model.name))
   }
 
+  // The one other save is this fleet's overview. It comes last, once every report is saved.
+  claim before grants.Writable.save(_, name, contents) {
+    name == "overview.txt"
+      and contents == overview.render(fleet, fleet.map(model => model.counters()), span).bytes
+      and grants.Writable.save_with.calls.size == fleet.size
+      and grants.Writable.save_with never failed
+      and grants.Writable.save never called
+  }
+
+  claim if succeeds { grants.Writable.save returned _ }
+
   // It blames the disk only for a save that failed, and makes no more after one.
-  claim if fails io.Error(_) { grants.Writable.save_with failed }
+  claim if fails io.Error(_) {
+    grants.Writable.save_with failed or grants.Writable.save failed
+  }
+
   claim before grants.Writable.save_with(_, _, _) { grants.Writable.save_with never failed }
 
   // A fleet is refused before anything is written.
-  claim if fails InvalidModel or fails NameClash(_) { grants.Writable.save_with never called }
+  claim if fails InvalidModel or fails NameClash(_) {
+    grants.Writable.save_with never called and grants.Writable.save never called
+  }
+
   claim (fails InvalidModel) == not every model in fleet { model.is_within_limits() }
   claim if succeeds or fails NameClash(_) { succeeds == file_names.has_no_clash(fleet) }
 
@@ -77,6 +97,7 @@ pub fn write_reports(folder: grants.Writable, fleet: [Model], span: Span) -> Lis
     })
   }
 
+  folder.save(file_names.overview_name, overview.render(fleet, counters_by_model, span))
   names
 }
 

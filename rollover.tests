@@ -1,7 +1,7 @@
 import sim
 import system { FakeDisk }
 import tasks
-import ./samples { day, span, unix_model }
+import ./samples { day, mixed_fleet, span, unix_model }
 
 with Fs, Disk, FileInfo, FileControl = FakeDisk.new()
 
@@ -16,7 +16,7 @@ test "each model gets its own report, which replaces an older one" {
   Fs.files["notes.txt"] = copy "kept".bytes
   names = write_reports(grants.fake_folder(), [named("b", 31), named("a", 32)], century())
   expect names == ["b.txt", "a.txt"]
-  expect Fs.files.keys().sorted() == ["a.txt", "b.txt", "notes.txt"]
+  expect Fs.files.keys().sorted() == ["a.txt", "b.txt", "notes.txt", "overview.txt"]
   expect saved("b.txt").starts_with("Rollover")
     and saved("b.txt").contains("31-bit counter: 2 wraps")
   expect saved("a.txt").contains("32-bit counter: 1 wrap") and saved("notes.txt") == "kept"
@@ -37,14 +37,71 @@ test "each report is the one that its model would get alone" {
   }
 }
 
-test "an empty fleet has no reports" {
-  expect write_reports(grants.fake_folder(), [], century()).is_empty() and Fs.files.is_empty()
+test "an empty fleet has no reports, and an overview with no rows" {
+  expect write_reports(grants.fake_folder(), [], century()).is_empty()
+  expect Fs.files.keys() == ["overview.txt"]
+  expect saved("overview.txt").lines() == [
+    "Fleet overview, 2027-01-01 to 2126-12-31",
+    "",
+    "Model  First change  Counter  Event  Wrong at start  Report",
+  ]
+}
+
+fn far_span() -> Span { span("2027-01-01", "2210-12-31") }
+
+fn near_span() -> Span { span("2039-01-01", "2060-12-31") }
+
+fn overview_of(fleet: [Model], days: Span) -> Text {
+  overview.render(fleet, fleet.map(model => model.counters()), days)
+}
+
+test "each rehearsal replaces the overview, and returns only its reports' names" {
+  for days in [far_span(), near_span()] {
+    expect write_reports(grants.fake_folder(), mixed_fleet(), days)
+      == ["GPS week stamp.txt", "Flow logger 7_B.txt", "EM-300.txt", "EM-200.txt"]
+    expect saved("overview.txt") == overview_of(mixed_fleet(), days) and Fs.files.size == 5
+  }
+}
+
+test "the last overview stays if a report's save fails, or the fleet is refused" {
+  _ = write_reports(grants.fake_folder(), mixed_fleet(), far_span())
+  before = saved("overview.txt")
+
+  // A folder that has a report's name makes its save fail.
+  grants.fake_folder().remove("EM-300.txt")
+  grants.fake_folder().make_folders("EM-300.txt")
+  expect write_reports(grants.fake_folder(), mixed_fleet(), near_span()) fails io.Error {
+    path: "EM-300.txt",
+    ..,
+  }
+
+  expect saved("overview.txt") == before and saved("GPS week stamp.txt").contains("2039-01-01")
+
+  refused = mixed_fleet() + [named("wide", 65)]
+  expect write_reports(grants.fake_folder(), refused, near_span()) fails InvalidModel { .. }
+  expect saved("overview.txt") == before
+}
+
+test "if the overview's save fails, so does the rehearsal, with every report saved" {
+  Fs.files["overview.txt"] = copy "old".bytes
+  fleet = List.filled_by(50, i => named("m{i}"))
+  folder = grants.fake_folder().with_max_file_size(2000)
+  expect write_reports(folder, fleet, century()) fails io.Error { reason: :too_large, .. }
+  expect saved("overview.txt") == "old" and Fs.files.size == 51
+}
+
+test "a model that's called overview keeps a report of its own" {
+  Fs.ignores_case = each(false, true)
+  name = each("overview", "Overview")
+  expect write_reports(grants.fake_folder(), [named(name)], century()) == ["_{name}.txt"]
+  expect saved("_{name}.txt").contains("Model     {name}\n")
+  expect saved("overview.txt").ends_with("  _{name}.txt\n")
 }
 
 test "a name that looks like a path stays in the folder" {
   name = each("../up", "/etc/passwd", "sub/down", "..", ".", "a\0b")
   names = write_reports(grants.fake_folder(), [named(name)], century())
-  expect Fs.files.keys() == names and not names[0].has('/')
+  expect Fs.files.keys() == names + ["overview.txt"] and not names[0].has('/')
 }
 
 test "nothing is written if any model is invalid" {
@@ -64,7 +121,8 @@ test "nothing is written if two reports would share a file" {
 
 test "a model that's named after a Windows device gets a _ on its file, but not in its heading" {
   expect write_reports(grants.fake_folder(), [named("AUX")], century()) == ["_AUX.txt"]
-  expect Fs.files.keys() == ["_AUX.txt"] and saved("_AUX.txt").contains("Model     AUX\n")
+  expect Fs.files.keys() == ["_AUX.txt", "overview.txt"]
+  expect saved("_AUX.txt").contains("Model     AUX\n")
 }
 
 test "nothing is written if the _ for Windows makes two names clash" {
@@ -108,7 +166,7 @@ test "two models are refused just when, rehearsed one at a time, they end up in 
   fleet = [named(before + each(name_parts) + after), named(before + each(name_parts) + after)]
   for model in fleet { _ = write_reports(grants.fake_folder(), [model], century()) }
 
-  if Fs.files.size == 1 {
+  if Fs.files.keys().count(name => name != "overview.txt") == 1 {
     expect write_reports(grants.fake_folder(), fleet, century()) fails NameClash { .. }
   } else {
     expect write_reports(grants.fake_folder(), fleet, century()) succeeds
@@ -123,7 +181,8 @@ test "a long name gets a report with the whole name, unless it's cut short to an
     century(),
   ) fails NameClash { .. }
   names = write_reports(grants.fake_folder(), [named(long), named("b")], century())
-  expect Fs.files.keys() == names and saved(names[0]).contains("Model     {long}\n")
+  expect Fs.files.keys() == names + ["overview.txt"]
+  expect saved(names[0]).contains("Model     {long}\n")
 }
 
 test "the folder's size limit stops an endless report, and leaves the old one" {
@@ -143,26 +202,28 @@ test "a save that fails stops the rehearsal" {
   expect Fs.files.is_empty()
 }
 
-test "a report is whole or missing, whatever goes wrong with the disk" {
+test "a report or an overview is whole or missing, whatever goes wrong with the disk" {
   fleet = [named("a", 30), named("b", 32)]
   var whole = Map<Text, List<u8>>()
-  for name in write_reports(grants.fake_folder(), fleet, century()) {
+  for name in write_reports(grants.fake_folder(), fleet, century()) + ["overview.txt"] {
     whole[name] = Fs.files[name]
     grants.fake_folder().remove(name)
   }
 
   simulate(() => sim.with_crashes(() => {
     names = write_reports(grants.fake_folder(), fleet, century()) catch _ { return }
-    expect names.all(name => Fs.files.has(name))
+    expect names.all(name => Fs.files.has(name)) and Fs.files.has("overview.txt")
   }))
 
   Disk.restart(Sim.below(9))
   for name, contents in whole {
     if Fs.files.get(name) is some(found) { expect found == contents }
   }
+
+  if Fs.files.has("overview.txt") { expect whole.keys().all(name => Fs.files.has(name)) }
 }
 
-test "rehearsals that share a folder at the same time leave one whole report" {
+test "rehearsals that share a folder at the same time leave one whole report and overview" {
   widths = [30, 31, 32]
   whole = widths.map(width => {
     _ = write_reports(grants.fake_folder(), [named("a", width)], century())
@@ -170,6 +231,7 @@ test "rehearsals that share a folder at the same time leave one whole report" {
   })
 
   grants.fake_folder().remove("a.txt")
+  grants.fake_folder().remove("overview.txt")
   simulate(only: [], () => {
     _ = tasks.map(
       widths,
@@ -177,5 +239,6 @@ test "rehearsals that share a folder at the same time leave one whole report" {
     )
   })
 
-  expect Fs.files.keys() == ["a.txt"] and whole.has(saved("a.txt"))
+  expect Fs.files.keys().sorted() == ["a.txt", "overview.txt"] and whole.has(saved("a.txt"))
+  expect widths.any(width => saved("overview.txt") == overview_of([named("a", width)], century()))
 }

@@ -1,4 +1,5 @@
-// Rehearses a small fleet from 2027 to 2210, and writes the reports into ./reports.
+// Rehearses a small fleet from 2027 to 2210, and writes the reports and their overview into
+// ./reports.
 
 import grants
 import io

@@ -2,7 +2,7 @@ import system { FakeDisk, FakeLog, FakeStdout }
 
 with Fs, Disk, FileInfo, FileControl = FakeDisk.new()
 
-test "the demo writes a report for each model, and nothing outside its folder" {
+test "the demo writes a report for each model and an overview, and nothing else" {
   var stdout = FakeStdout.new()
   code = with Console = edit stdout, Log = FakeLog.new() { main() }
   expect code == 0
@@ -14,5 +14,5 @@ test "the demo writes a report for each model, and nothing outside its folder" {
     "reports/Flow logger 7_B.txt",
   ]
   expect stdout.out.utf8_lossy() == paths.map(path => "wrote {path}\n").join("")
-  expect Fs.files.keys().sorted() == paths.sorted()
+  expect Fs.files.keys().sorted() == (paths + ["reports/overview.txt"]).sorted()
 }

@@ -14,7 +14,7 @@ check() {
 
 # Names that look like paths, or are too long for a file, get reports inside the folder.
 ../rehearse 32 ../outside/up "$PWD/outside/absolute" .. "$(printf '%0300d' 7)"
-check "reports of odd names" "$(ls reports | wc -l)" 4
+check "reports of odd names, and their overview" "$(ls reports | wc -l)" 5
 check "files outside the folder" "$(ls -A . outside | tr '\n' ' ')" ".: outside reports  outside: "
 
 # A link at a report's name doesn't lead a report out of the folder.

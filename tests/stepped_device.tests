@@ -167,7 +167,7 @@ fn saved_lines(name: Str) -> List<Text> {
 
 fn check_reports(fleet: [Model], span: Span) {
   _ = rollover.write_reports(grants.fake_folder(), fleet, span)
-  expect Fs.files.size == fleet.size
+  expect Fs.files.size == fleet.size + 1 and Fs.files.has("overview.txt")
   for model in fleet {
     expect saved_lines("{model.name}.txt") == expected_lines(model, span)
   }
