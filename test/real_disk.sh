@@ -1,5 +1,5 @@
 #!/bin/sh
-# Checks what a fake disk can't show: links, the limit on a name, and a report of real size.
+# Checks what a fake disk can't show: links, the limit on a name, and files of real size.
 set -eu
 
 work=$(mktemp -d)
@@ -27,6 +27,19 @@ for name in old new; do
   check "exit code with a link at $name.txt" "$status" 1
 done
 check "files behind the links" "$(ls -A outside) $(cat outside/old)" "old kept"
+
+# Nor does a link at the overview's name.
+ln -sf ../outside/old reports/overview.txt
+status=0
+../rehearse 32 linked 2> /dev/null || status=$?
+check "exit code with a link at overview.txt" "$status" 1
+check "file behind that link" "$(cat outside/old)" kept
+rm reports/overview.txt
+
+# A large fleet's models all tie, so its overview has them in the fleet's order.
+../rehearse s32 $(seq 1000 -1 1)
+check "overview of a large fleet" "$(tail -n +4 reports/overview.txt | tr -s ' ')" \
+  "$(seq 1000 -1 1 | sed 's/.*/& 2038-01-19 03:14:08 signed 32-bit overflow no &.txt/')"
 
 # From 1970 to the end of 9999 there are 253,402,300,800 seconds, and 60 false leap days.
 ../rehearse 18 large

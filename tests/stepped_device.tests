@@ -1,5 +1,6 @@
-// Compares saved reports with those of a device that's stepped one tick at a time. The device is
-// written from SPEC.md and README.md on std's dates, and shares no arithmetic with the package.
+// Compares saved reports and overviews with those of a device that's stepped one tick at a time.
+// The device is written from SPEC.md and README.md on std's dates, and shares no arithmetic with
+// the package.
 
 import grants
 import rollover { Calendar, CounterFormat, Model, Span, TickLength }
@@ -157,6 +158,43 @@ fn expected_lines(model: Model, span: Span) -> List<Text> {
     + model.counter_formats.flat_map(format => counter_lines(model, format, span))
 }
 
+// Reads a model's row of the overview off its stepped tables, and returns it after its first
+// change. True times sort as text does, and before "none".
+fn overview_row(model: Model, span: Span) -> (Text, Text) {
+  var first = "none", what = "", is_wrong = false
+  for format in model.counter_widths.map(it => CounterFormat.unsigned(it)) + model.counter_formats {
+    lines = counter_lines(model, format, span)
+    counter = lines[0].cut_text(" counter").0
+    for line in lines[1..] {
+      if line.starts_with("start") {
+        if not line.ends_with(" 0") { is_wrong = true }
+        continue
+      }
+
+      words = line.words().list()
+      tick_at = words.find_where(word => word.to_int() is not none) else continue
+      label = words[..tick_at].join(" ")
+      when = "{words[tick_at + 1]} {words[tick_at + 2]}"
+      if label == "wrap" and format is :signed(_) { continue }
+      if when < first { (first, what) = (when, " {counter} {label}") }
+    }
+  }
+
+  (first, "{model.name} {first}{what} {if is_wrong { "yes" } else { "no" }} {model.name}.txt")
+}
+
+fn overview_lines(fleet: [Model], span: Span) -> List<Text> {
+  heading: List<Text> = [
+    "Fleet overview, {span.first_day} to {span.last_day}",
+    "Model First change Counter Event Wrong at start Report",
+  ]
+
+  rows = fleet.map(model => overview_row(model, span))
+  var firsts = rows.map(row => row.0).sorted()
+  firsts.dedup()
+  heading + firsts.flat_map(first => rows.filter(row => row.0 == first).map(row => row.1))
+}
+
 // This leaves out spacing and the tables' headings, which reports.tests covers.
 fn saved_lines(name: Str) -> List<Text> {
   text = (Fs.files.get(name) else panic("no such file")).utf8_lossy()
@@ -167,7 +205,8 @@ fn saved_lines(name: Str) -> List<Text> {
 
 fn check_reports(fleet: [Model], span: Span) {
   _ = rollover.write_reports(grants.fake_folder(), fleet, span)
-  expect Fs.files.size == fleet.size + 1 and Fs.files.has("overview.txt")
+  expect Fs.files.size == fleet.size + 1
+  expect saved_lines("overview.txt") == overview_lines(fleet, span)
   for model in fleet {
     expect saved_lines("{model.name}.txt") == expected_lines(model, span)
   }
@@ -247,5 +286,35 @@ test "any fleet's reports are those of its stepped devices" (
 
   first_day = time.Date.from_day_number(epoch + min(a, b) * seconds / 86_400)
   last_day = time.Date.from_day_number(epoch + max(a, b) * seconds / 86_400)
+  check_reports(fleet, Span(first_day, last_day))
+}
+
+// Ticks of a few half days, from epochs that are days apart, often tie and meet the leap day.
+type Small = Int where 1 <= it <= 5
+type DayOfSpan = Int where 0 <= it <= 24
+
+data Meter { counters: [(Bool, Small); 2], calendar: Calendar, half_days: Small, days_early: Small }
+
+test "any fleet's overview is that of its stepped devices" (
+  meters: [Meter; 5],
+  a: DayOfSpan,
+  b: DayOfSpan,
+) {
+  march = date(2100, 3, 1).day_number()
+  var fleet = List<Model>()
+  for index, Meter { counters, calendar, half_days, days_early } in meters {
+    fleet.push(Model {
+      name: "meter {index}",
+      counter_formats: counters.map(((is_signed, width)) => {
+        if is_signed { CounterFormat.signed(width) } else { CounterFormat.unsigned(width) }
+      }),
+      epoch: time.Date.from_day_number(march - 2 * days_early),
+      tick: TickLength { seconds: 43_200 * half_days },
+      calendar,
+    })
+  }
+
+  first_day = time.Date.from_day_number(march - 12 + min(a, b))
+  last_day = time.Date.from_day_number(march - 12 + max(a, b))
   check_reports(fleet, Span(first_day, last_day))
 }
