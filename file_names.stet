@@ -41,7 +41,9 @@ pub fn for_fleet(fleet: [Model]) -> List<Text> fails NameClash {
     }
 
     name = file_name(model.name)
-    key = disk_key(name)
+
+    // `name_key` trims its text, but a disk keeps a space at the start of a name.
+    key = unicode.name_key("/" + name)
     if owners.get(key) is some(first) { fail NameClash { first, second: model.name } }
     owners[key] = model.name
     names.push(name)
@@ -55,6 +57,7 @@ pub fn file_name(model_name: Str) -> Text {
   claim is_plain_name(result) and result.ends_with(".txt") and result.size <= 255
   claim if model_name.size > 0 { result[0] != '.' }
   claim not is_reserved_by_windows(result)
+  claim result.lower_ascii() != "overview.txt"
 
   var name = ""
   for c in model_name.chars {
@@ -70,12 +73,9 @@ pub fn file_name(model_name: Str) -> Text {
 
   // The name is judged once it's cut short, since that can leave only spaces after a device's name.
   file = with_extension(name)
-  is_taken = is_windows_device(file) or disk_key(file) == disk_key(overview_name)
+  is_taken = is_windows_device(file) or file.lower_ascii() == overview_name
   if is_taken { with_extension("_" + name) } else { file }
 }
-
-// `name_key` trims its text, but a disk keeps a space at the start of a name.
-fn disk_key(name: Str) -> Text { unicode.name_key("/" + name) }
 
 fn with_extension(name: Str) -> Text {
   name.first_bytes(max_name_bytes - extension.size) + extension

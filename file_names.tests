@@ -90,6 +90,15 @@ test "a name that only resembles the overview's is left alone" {
   expect file_name(name) == "{name}.txt"
 }
 
+// Some do for other words, as the Kelvin sign does for a k.
+test "no character outside ASCII stands for part of the overview's name on a disk" {
+  for code in 128..0x11_0000 {
+    c = Char.of(u32(code)) else continue
+    key = unicode.name_key("/{c}/")
+    expect not overview_name.contains(key[1..key.size - 1])
+  }
+}
+
 test "the _ for the overview can make two names clash" {
   fleet = ["Overview", "_overview"].map(name => Model { ..unix_model(8), name })
   expect for_fleet(fleet) fails NameClash { first: "Overview", second: "_overview" }

@@ -3,7 +3,7 @@
 must only panic explicitly
 
 import unicode
-import ./changes { Change, first_change, is_sooner }
+import ./changes { Change, first_change, is_first_change, is_sooner }
 import ./counters { Counter }
 import ./file_names { file_name }
 import ./models { Model }
@@ -21,6 +21,15 @@ type Row { position: Size, name: Text, change: Change?, is_wrong_at_start: Bool 
 pub fn render(fleet: [Model], counters_by_model: [List<Counter>], span: Span) -> Text {
   proved require counters_by_model.size == fleet.size
 
+  // The table has the headings, and then just the ranked rows.
+  claim before unicode.format_table(lines, _) {
+    lines.size == fleet.size + 1 and every i, row in ranked_rows(fleet, counters_by_model, span) {
+      lines[i + 1] == row.cells()
+    }
+  }
+
+  claim unicode.format_table.calls.size == 1
+
   rows = ranked_rows(fleet, counters_by_model, span)
   table = unicode.format_table([headings] + rows.map(row => row.cells()), [])
   "Fleet overview, {span.first_day} to {span.last_day}\n\n{table}"
@@ -29,8 +38,20 @@ pub fn render(fleet: [Model], counters_by_model: [List<Counter>], span: Span) ->
 fn ranked_rows(fleet: [Model], counters_by_model: [List<Counter>], span: Span) -> List<Row> {
   proved require counters_by_model.size == fleet.size
 
+  // Each model has exactly one row, which is true of it.
+  claim result.size == fleet.size
+  claim every position in 0..fleet.size { result.count(row => row.position == position) == 1 }
+  claim every row in result { row.is_true_of(fleet, counters_by_model, span) }
+  claim every later in 0..result.size {
+    every earlier in 0..later { result[earlier].goes_above(result[later]) }
+  }
+
   var rows = List<Row>()
   for position, model in fleet {
+    invariant rows.size == position and every i, row in rows {
+      row.position == i and row.is_true_of(fleet, counters_by_model, span)
+    }
+
     counters = counters_by_model[position]
     rows.push(Row {
       position,
@@ -41,7 +62,14 @@ fn ranked_rows(fleet: [Model], counters_by_model: [List<Counter>], span: Span) -
   }
 
   // The sort is stable, so ties keep the fleet's order.
+  spec unsorted = rows
   rows.sort_with((a, b) => is_sooner(a.change, b.change))
+  prove every later in 0..rows.size {
+    every earlier in 0..later { rows[earlier].goes_above(rows[later]) }
+  } by {
+    tied_items_kept_order(rows, unsorted, earlier, later, (a, b) => is_sooner(a.change, b.change))
+  }
+
   rows
 }
 
@@ -60,4 +88,29 @@ fn Row.cells(self) -> List<Text> {
     if @is_wrong_at_start { "yes" } else { "no" },
     file_name(@name),
   ]
+}
+
+spec fn Row.is_true_of(
+  self,
+  fleet: [Model],
+  counters_by_model: [List<Counter>],
+  span: Span,
+) -> Bool {
+  model = fleet.get(@position) else return false
+  counters = counters_by_model.get(@position) else return false
+  @name == model.name
+    and is_first_change(@change, counters, span)
+    and @is_wrong_at_start == any counter in counters {
+      start_reading(counter, span) is some(start) and start.correction.nanoseconds != 0
+    }
+}
+
+// The order that README.md gives.
+spec fn Row.goes_above(self, other: Row) -> Bool {
+  match (@change, other.change) {
+    (some(a), some(b)) => (a.instant(), @position) < (b.instant(), other.position)
+    (some(_), none) => true
+    (none, some(_)) => false
+    (none, none) => @position < other.position
+  }
 }

@@ -1,6 +1,7 @@
 // This file is only here for its proofs, which are about several calls. Users can't import it.
 
 import ./calendar { numbers_follow_dates }
+import ./changes { changes_at, counts_as_change, first_change }
 import ./counters { Counter }
 import ./events { Event, Events, has_event, overflows, returns_to_zero }
 import ./instants { date_from, instant_of }
@@ -166,15 +167,61 @@ pub proof fn correction_changes_only_at_events(counter: Counter, from: Tick, to:
   ticks_pass_evenly(counter.timebase, counter.reading(from).number(), counter.reading(to).number())
 }
 
+// An overview that's too late, or that says `none`, would be a false all-clear. Until a model's
+// first change, the display only goes forward in the span, and its correction stays as it
+// was, apart from a nanosecond of rounding.
+pub proof fn nothing_goes_wrong_before_first_change(
+  counters: [Counter],
+  span: Span,
+  counter: Counter,
+  from: Tick,
+  to: Tick,
+) {
+  require counters.has(counter), from < to
+  require is_in_span(counter, span, from + 1), is_in_span(counter, span, to)
+  require if first_change(counters, span) is some(first) {
+    counter.timebase.instant_of(to) < first.instant()
+  }
+
+  spec before = counter.reading(from)
+  spec after = counter.reading(to)
+  claim instant_of(counter.calendar, before.shown_time)
+    < instant_of(counter.calendar, after.shown_time)
+  claim -1 <= after.correction.nanoseconds - before.correction.nanoseconds <= 1
+
+  span_is_whole_days(counter, span, from + 1)
+  span_is_whole_days(counter, span, to)
+  prove every tick: Tick {
+    if from < tick <= to { not counts_as_change(counter, tick) }
+  } by {
+    later_ticks_come_later(counter.timebase, tick, from + 1)
+    later_ticks_come_later(counter.timebase, to, tick)
+    prove not changes_at(counter, span, tick)
+  }
+
+  nothing_changes_between_events(counter, from, to)
+  later_ticks_come_later(counter.timebase, before.number(), after.number())
+  ticks_pass_evenly(counter.timebase, from, to)
+  ticks_pass_evenly(counter.timebase, before.number(), after.number())
+}
+
 proof fn nothing_changes_between_events(counter: Counter, from: Tick, to: Tick) {
   require from <= to
   require every tick: Tick {
-    if from < tick <= to { not has_event(counter, tick) }
+    if from < tick <= to { not counts_as_change(counter, tick) }
   }
 
   claim counter.reading(to).number() - counter.reading(from).number() == to - from
   claim counter.reading(to).calendar_days == counter.reading(from).calendar_days
   decreases to - from
 
-  if from < to { nothing_changes_between_events(counter, from, to - 1) }
+  if from < to {
+    nothing_changes_between_events(counter, from, to - 1)
+    number_goes_up_by_one(counter, to)
+  }
+}
+
+proof fn number_goes_up_by_one(counter: Counter, tick: Tick) {
+  require tick > 0, not counts_as_change(counter, tick)
+  claim counter.reading(tick).number() == counter.reading(tick - 1).number() + 1
 }

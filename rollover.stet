@@ -35,6 +35,9 @@ pub fn write_reports(folder: grants.Writable, fleet: [Model], span: Span) -> Lis
   claim before grants.Writable.save_with(_, name, _) { file_names.is_plain_name(name) }
   claim before grants.Writable.save_with(_, name, _) { not file_names.is_reserved_by_windows(name) }
 
+  // The overview can't replace a report.
+  claim before grants.Writable.save_with(_, name, _) { name.lower_ascii() != "overview.txt" }
+
   // The models take turns, and each one's save has its own name and its own report.
   claim before grants.Writable.save_with(_, name, _) {
     turn = grants.Writable.save_with.calls.size
