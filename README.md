@@ -1,5 +1,5 @@
 # rollover
-Shows, ahead of time, what a metering device's clock will display when its counters wrap or overflow. Give it a list of models, a span of days and a folder. It writes one report for each model, with every wrap and overflow, the jump that's shown and the correction to apply. A chip that treats every fourth year as a leap year needs one more day from 1 March 2100, and its report says so. That day is on top of any correction for wraps and overflows.
+Shows, ahead of time, what a metering device's clock will display when its counters wrap or overflow. Give it a list of models, a span of days and a folder. It writes one report for each model, with every wrap and overflow, the jump that's shown and the correction to apply, and an overview that says which model needs attention first. A chip that treats every fourth year as a leap year needs one more day from 1 March 2100, and its report says so. That day is on top of any correction for wraps and overflows.
 
 ## Using it
 Add the package with `stet add DIR fleet/rollover`, and put `may use files` below its entry in package.stet. This program also needs `may edit reports` in its own limits.
@@ -46,6 +46,25 @@ If a tick isn't a whole number of nanoseconds, a row's correction may be a nanos
 
 A narrow, fast counter can wrap billions of times, and every wrap gets a row. The package has no limit of its own on that, and a caller's deadline doesn't stop it. So give the folder a size limit, as above.
 
+## The overview
+Each rehearsal also saves overview.txt in the same folder, replacing the last one. This is the one for demo/main.stet:
+
+```text
+Fleet overview, 2027-01-01 to 2210-12-31
+
+Model            First change         Counter        Event     Wrong at start  Report
+EM-200           2038-01-19 03:14:08  31-bit         wrap      no              EM-200.txt
+EM-300           2038-01-19 03:14:08  signed 32-bit  overflow  no              EM-300.txt
+GPS week stamp   2038-11-21 00:00:00  10-bit         wrap      yes             GPS week stamp.txt
+Flow logger 7/B  2100-03-01 00:00:00  47-bit         leap day  no              Flow logger 7_B.txt
+```
+
+A model's *first change* is the true time of its earliest overflow, leap day or unsigned counter's wrap inside the span, or `none`. A signed counter's wrap alone doesn't count, since its display just moves on. Counter and Event say which row of the report that is, and if counters tie, it's the first in the model's order. Rows go by first change, with `none` last, and ties keep the fleet's order.
+
+*Wrong at start* is `yes` if any of the model's `start` rows has a correction other than 0. It doesn't affect the order, so a model at the bottom may need a correction already.
+
+The overview is saved last, and only if all the reports were. So a rehearsal that fails leaves the last overview, perhaps beside newer reports. The folder's size limit applies to it too.
+
 ## Signed counters and the year 2038
 Many meters keep seconds from 1970 in a signed 32-bit counter. Describe one with `counter_formats`:
 
@@ -75,7 +94,7 @@ An *overflow* is the step from the highest number to the lowest. It isn't a wrap
 ## A model
 | Field | What it holds |
 |-|-|
-| `name` | Anything but a blank. The report is NAME.txt, with `_` for a leading dot, a character that's unsafe to print or any of `/\:*?"<>\|`. A name that Windows reserves gets `_` in front, as below. NAME is cut short if it's over 251 bytes, counting that `_`. |
+| `name` | Anything but a blank. The report is NAME.txt, with `_` for a leading dot, a character that's unsafe to print or any of `/\:*?"<>\|`. A name that Windows reserves gets `_` in front, as below. So does "overview", in any case, since the overview has that file. NAME is cut short if it's over 251 bytes, counting that `_`. |
 | `counter_widths` | Widths of 1 to 64 bits. Each is an unsigned counter of its own, which counts every tick and doesn't carry into another. |
 | `counter_formats` | Counters of either kind and those widths, in any order, such as `[:signed(32), :unsigned(32), :signed(64)]`. They come after any in `counter_widths`. Either list may be left out, but a model needs at least one counter. |
 | `epoch`, `epoch_time` | When the counters held zero, in UTC. The time is midnight if it's left out. |
@@ -84,7 +103,7 @@ An *overflow* is the step from the highest number to the lowest. It isn't a wrap
 
 So that reports can be copied to Windows, a file's name gets `_` in front if the part before its first dot, less any spaces at its end, is CON, PRN, AUX, NUL, COM1 to COM9 or LPT1 to LPT9, in any case. That happens on every system. The model "AUX" gets _AUX.txt, and its heading still says AUX. The list is a limit: Windows may also take COM¹ to COM³, LPT¹ to LPT³, CONIN$ and CONOUT$ for devices, but those keep their names, so rename such a model if its report has to go there.
 
-`write_reports` returns the files' names. It fails with `InvalidModel`, or with `NameClash` if two models would share a file, before it writes anything. So one such model stops its whole fleet. Files aren't numbered, so rename one of a pair such as "EM/B" and "EM_B", or "mW-1" and "MW-1". If a save fails, it stops with that `io.Error`. `Span` fails with `BackwardSpan` if its last day is before its first.
+`write_reports` returns the reports' names in the fleet's order, without the overview's. It fails with `InvalidModel`, or with `NameClash` if two models would share a file, before it writes anything. So one such model stops its whole fleet. Files aren't numbered, so rename one of a pair such as "EM/B" and "EM_B", or "mW-1" and "MW-1". If a save fails, even the overview's, it stops with that `io.Error`. `Span` fails with `BackwardSpan` if its last day is before its first.
 
 ## The numbers behind a report
 `model.counters()` returns a `Counter` for each of the model's, in order. It has a `width` and `is_signed`.
@@ -126,22 +145,30 @@ These hold for signed and unsigned counters of every width.
 - A report has a table for each counter, in order. Unless the span ends before the epoch, the table starts with the last tick at or before the span's opening, or with tick 0 if that comes later. Then it has a row for each wrap, overflow and leap day whose tick is inside the span, once and in order, and no others. Each row holds the right values for its tick.
 - At every moment of the span from the epoch on, a counter's table has a row in force. That row's correction is the one for the tick that the device holds then, to within a nanosecond.
 - For a chip that leaps every fourth year, the list behind the calendar's table is worked out for the span's days from the epoch on, and gives the right correction for each of them.
-- If `write_reports` succeeds, it has made one save for each model, under that model's name, and laid out that model's report during it. No save failed, and no two names clash.
+- If `write_reports` succeeds, it has made one save for each model, under that model's name, and laid out that model's report during it. It has then saved that fleet's overview. No save failed, and no two names clash.
 - It fails with an `io.Error` only if a save failed, and it starts no save after that.
 - A fleet that's refused is refused before any save. It's called invalid only if a model is outside the limits, and fails with `NameClash` only if two file names clash.
 - `write_reports` touches files only by saving through a granted folder, under a name with none of `/\:*?"<>|`. A name has at most 255 bytes, and doesn't start with a dot.
-- No report is saved under a name that's on the list above for Windows.
+- No report is saved under a name that's on the list above for Windows, or as overview.txt in any mix of capital and small letters.
+
+**The overview**
+- It has exactly one row for each model. Rows go by first change, earliest first, with `none` last, and ties keep the fleet's order.
+- A model's first change is an overflow, a leap day or an unsigned counter's wrap inside the span, and none of its counters has an earlier one there. On a tie it's the first counter's. It's `none` just when the span has no such event.
+- From one tick of the span to another that's before the first change, each of the model's displays goes forward, and its correction stays the same to within a nanosecond.
+- A model is wrong at the start just when one of its `start` rows has a correction other than 0.
+- The overview is saved at most once, after every report has been saved.
 
 None of the package's own arithmetic overflows.
 
 ## Where the proofs stop
-They follow a counter's rows until a page of them is turned into text, and the calendar's table as far as its list of dates and corrections. They say nothing about the text itself, or that its bytes reach the file.
+They follow a counter's rows and the overview's until they're turned into text, and the calendar's table as far as its list of dates and corrections. They say nothing about the text itself, or that its bytes reach the file.
 
 They rely on std and unicode, to keep a save inside the folder, to make it whole or not at all, and to say which names differ only in case or in how an accent was typed.
 
 ## What's only tested
 - **The text of a report,** which includes its heading, its labels, and each printed count of wraps or overflows, date and correction. tests/stepped_device.tests compares saved reports, line by line, with those of a device that's stepped one tick at a time on std's dates. Spacing and pages are tested on fixed reports.
-- **Names and messages:** that a file's name keeps a model's other characters and loses those that are unsafe to print, that the `_` for Windows goes in front of the listed names and no others, that a pair of models is refused just when a disk that ignores case would give them one file, and what each refusal says.
-- **The disk.** Tests show that reports are saved on a disk that works. Simulations test that no report is left half written when the disk fails, or when rehearsals share a folder. test/real_disk.sh tries links that lead out of the folder, a long name, and a report of nearly a million rows for each kind of counter. Nothing has been run on Windows.
+- **The text of the overview,** which includes its first line, its headings and each printed cell. The same file compares saved overviews with the stepped devices'.
+- **Names and messages:** that a file's name keeps a model's other characters and loses those that are unsafe to print, that the `_` for Windows or the overview goes in front of those names and no others, that a pair of models is refused just when a disk that ignores case would give them one file, and what each refusal says.
+- **The disk.** Tests show that reports are saved on a disk that works. Simulations test that no report or overview is left half written when the disk fails, or when rehearsals share a folder. test/real_disk.sh tries links that lead out of the folder, a long name, a fleet of a thousand, and a report of nearly a million rows for each kind of counter. Nothing has been run on Windows.
 
 That a value is below its counter's limit is checked on every call of `shown_time` and `number_of`.
