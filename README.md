@@ -118,18 +118,20 @@ So that reports can be copied to Windows, a file's name gets `_` in front if the
 | `Events(counter, span)` | The wraps, overflows and leap days, to loop over. An event's `wrap`, `overflow` and `is_slip` say which it is. `wrap_count()` and `overflow_count()` are instant. |
 
 ## What's proved
-These hold for signed and unsigned counters of every width.
+These hold for signed and unsigned counters of every width. A *leap day* here is only a false one, such as 29 February 2100, which a chip counts and the true calendar doesn't.
+
+None of the package's own arithmetic overflows.
 
 **Counters and dates**
 - Converting a counter to a date and back gives the same counter, for every value below the limit of its width. The same goes for a tick and its true date.
 - A value stands for itself, or for itself less the limit if the counter is signed and it's half the limit or more. It shows the time that many ticks from the epoch, rounded down to a nanosecond, on the device's calendar.
-- `count_for` gives a value for just the times in the device's calendar from the lowest number's until the tick after the highest number's. It's always below the limit. A time between two ticks gets the earlier one, from `tick_at` too.
+- `count_for` gives a value just when the time is in the device's calendar and in the counter's range, which ends a tick after its highest number. The value is always below the limit. A time between two ticks gets the earlier one, from `tick_at` too.
 - Tick 0 comes at the model's epoch, and each later tick comes that many tick lengths after it, rounded down to a nanosecond.
 - Both calendars count their days one after another, by their leap years and the lengths of their months, before the year 0 too.
 - A model is accepted exactly when it's within the limits above, and its counters have its widths and kinds in order, and its epoch, tick and calendar.
 
 **Corrections**
-- For a chip that leaps every fourth year, the calendar's correction is zero before 1 March 2100, and one day exactly from then until 1 March 2200. On the true calendar it's always zero.
+- For a chip that leaps every fourth year, the calendar's correction is zero before 1 March 2100, and one day exactly from then until 1 March 2200. On the true calendar it's always zero. It goes by a tick's true date, so a counter with a long tick needs the day only from its first tick on or after 1 March.
 - A device shows the true time until its first wrap or overflow, or for such a chip until 1 March 2100 if that's sooner.
 - Adding the correction for a tick to the time that's shown gives the true time.
 - `correct` adds any correction to any time in the device's calendar, counting days on that calendar, if the sum is between the true years 0 and 10²¹. For a signed counter, the sum can go back to the year -10²¹.
@@ -144,21 +146,23 @@ These hold for signed and unsigned counters of every width.
 **Reports**
 - A report has a table for each counter, in order. Unless the span ends before the epoch, the table starts with the last tick at or before the span's opening, or with tick 0 if that comes later. Then it has a row for each wrap, overflow and leap day whose tick is inside the span, once and in order, and no others. Each row holds the right values for its tick.
 - At every moment of the span from the epoch on, a counter's table has a row in force. That row's correction is the one for the tick that the device holds then, to within a nanosecond.
-- For a chip that leaps every fourth year, the list behind the calendar's table is worked out for the span's days from the epoch on, and gives the right correction for each of them.
-- If `write_reports` succeeds, it has made one save for each model, under that model's name, and laid out that model's report during it. It has then saved that fleet's overview. No save failed, and no two names clash.
+- For a chip that leaps every fourth year, a report also lists the calendar's correction by date. That list is right for each day of the span from the epoch on. With a long tick, use the counter's own table, since it may need the day later.
+- If `write_reports` succeeds, it has laid out each model's report and made one save under that model's file name, and then saved the fleet's overview. No save failed, and no two names clash.
 - It fails with an `io.Error` only if a save failed, and it starts no save after that.
 - A fleet that's refused is refused before any save. It's called invalid only if a model is outside the limits, and fails with `NameClash` only if two file names clash.
 - `write_reports` touches files only by saving through a granted folder, under a name with none of `/\:*?"<>|`. A name has at most 255 bytes, and doesn't start with a dot.
 - No report is saved under a name that's on the list above for Windows, or as overview.txt in any mix of capital and small letters.
 
 **The overview**
-- It has exactly one row for each model. Rows go by first change, earliest first, with `none` last, and ties keep the fleet's order.
-- A model's first change is an overflow, a leap day or an unsigned counter's wrap inside the span, and none of its counters has an earlier one there. On a tie it's the first counter's. It's `none` just when the span has no such event.
-- From one tick of the span to another that's before the first change, each of the model's displays goes forward, and its correction stays the same to within a nanosecond.
+- It has exactly one row for each model, and those with `none` come last.
+- A model's first change is an overflow, a leap day or an unsigned counter's wrap inside the span. It's `none` just when the span has no such event.
 - A model is wrong at the start just when one of its `start` rows has a correction other than 0.
 - The overview is saved at most once, after every report has been saved.
 
-None of the package's own arithmetic overflows.
+The next three rules are proved only if changes are compared by their true times. That they are is only tested.
+- Rows go by first change, earliest first, and ties keep the fleet's order.
+- None of a model's counters has a change in the span before its first change. On a tie it's the first counter's.
+- From the span's first tick until a model's first change, its displays only go forward, and their corrections stay the same to within a nanosecond.
 
 ## Where the proofs stop
 They follow a counter's rows and the overview's until they're turned into text, and the calendar's table as far as its list of dates and corrections. They say nothing about the text itself, or that its bytes reach the file.
