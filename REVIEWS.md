@@ -21,3 +21,23 @@ README.md or NOTES.md gives each of these, so none counts as a bug. But each cou
 
 ### What's called proved
 README.md said more than the claims do in one place, and now says just what's proved. The claims about the overview compare changes by `Change.instant`, as the code does, and none says that it's the true time of the change. In a scratch copy where it returned the counter's epoch, all 143 claims were still proved, while 12 tests failed. So the order of rows by time, and which counter's change is first, are only tested. The committed function is right.
+
+## 2027-01-07, a second review, at a58076a
+**No bug found.** The first two questions below come closest.
+
+### What was tried
+This review looked where the one above didn't, through separate programs that added the package.
+- **Reports against each other.** In 300 random fleets, with 3,600 models and 1.2 million rows, each row's printed correction led from its shown time to its true time, and each jump from the time shown before to the time shown. Each overview matched one that was worked out from the reports' text alone. A span that was cut in two beside an event gave the same events and counts as the whole. Tables that end at a page's edge lost no row.
+- **Stepping.** `Events` kept its counts right when it was partly used, copied or used up. A signed bit that ticks each nanosecond for 10,000 years has the right counts too.
+- **Names.** U+0000, invisible and right-to-left names, a name of a million characters, and pairs that look alike, such as "m²" and "m2".
+- **Saves that go wrong.** A write that the system refuses at eight points in a report, a size limit at the exact byte, a limit of eight open files, a grant that leaves out overview.txt, deadlines, a processor limit, Ctrl-C, and a folder that's moved or removed while it's in use. Each save that failed gave an error, and no report was left half written.
+- **Size.** Time grows in step with the input: 5,000 models took 3 s and 80,000 took 62 s, and 160,000 counters took 0.7 s. A folder of 80,000 reports doesn't slow a small fleet.
+- **As a dependency.** `stet prove deps` proves all 143 claims in a caller's project, which has no copy of proofs/. A caller's release passes, and a `--dev` build writes the same reports as an optimized one.
+
+### For the owner to decide
+An owner could fairly accept each of these, so none counts as a bug. The worst is first.
+1. **May one model's report replace another's from an earlier rehearsal?** Rehearse "EM/B", as signed 32 with seconds from 1970, for 2027 to 2060. Then rehearse "EM_B", as unsigned 32, into the same folder. It succeeds, and EM_B.txt, which listed EM/B's overflow in 2038, now has EM_B's "0 wraps". In one fleet the pair is refused. The comment on `write_reports` says that a report replaces any file of its name, which suits a model that was renamed. But NOTES.md says, with no exception, that reports of models that aren't in the fleet are left.
+2. **Is the granted folder the one at the start, or whatever has its path at each save?** Today it's the second. Rehearse "A", a 26-bit counter on a watch crystal, and then "B", for 2027 to 2060. While A's report is being written, run `mv reports old; mkdir reports`. The rehearsal succeeds and returns A.txt and B.txt, and the overview lists both, but A.txt is in old/. If `reports` becomes a link to another folder instead, B.txt and the overview go there, and replace a B.txt that was there. That takes someone who can rename the granted folder.
+3. **Should a stopped rehearsal's part file be cleared away?** Give the folder no size limit, as demo/main.stet does, rehearse a 16-bit counter on a watch crystal for 2027 to 2060, and press Ctrl-C after 5 s. That left a hidden file of 431 MB. A processor limit leaves one too. The review above saw the next rehearsal remove it, but that's only so if it saves the same model's report. Drop the model from the fleet, as a user well might, and the file stays.
+4. **Should README.md say that new reports are private?** With the grant in its example, they and the overview get mode 0600, even under a umask of 022, so other engineers on that machine can't open them. The caller has to pass `new_files: :default` to `grants.writable`.
+5. **Should README.md say what a deadline does do?** It says that one doesn't stop a report. Under a deadline of 100 ms, a 70 MB report ran for its full 0.8 s, and then its save failed, so the caller waited and got nothing. A long report also holds up the caller's other tasks: one of 281 MB delayed a 10 ms sleep by 3.3 s.
