@@ -1,7 +1,7 @@
 import sim
 import system { FakeDisk }
 import tasks
-import ./samples { day, mixed_fleet, span, unix_model }
+import ./samples { day, mixed_fleet, signed_model, span, unix_model }
 
 with Fs, Disk, FileInfo, FileControl = FakeDisk.new()
 
@@ -88,6 +88,66 @@ test "if the overview's save fails, so does the rehearsal, with every report sav
   folder = grants.fake_folder().with_max_file_size(2000)
   expect write_reports(folder, fleet, century()) fails io.Error { reason: :too_large, .. }
   expect saved("overview.txt") == "old" and Fs.files.size == 51
+}
+
+const no_overview =
+  "No overview: the last rehearsal has not finished, and reports here may be old or new.\n"
+
+fn signed(name: Str) -> Model { Model { ..signed_model(32), name } }
+
+// It wraps every two seconds, so its report outgrows any folder's limit here.
+fn fast() -> Model {
+  Model { ..named("Fast", 16), tick: TickLength { seconds: 1, divided_by: 32_768 } }
+}
+
+fn rehearse(fleet: [Model], max_file_size: Int = 100_000) -> List<Text> {
+  folder = grants.fake_folder().with_max_file_size(max_file_size)
+  write_reports(folder, fleet, span("2027-01-01", "2060-12-31"))
+}
+
+fn overview_rows() -> List<Text> {
+  saved("overview.txt").lines()[3..].map(line => line.words().list().join(" "))
+}
+
+test "a failed rehearsal leaves no old all-clear, and the next one brings the overview back" {
+  _ = rehearse([named("A", 32)])
+  expect overview_rows() == ["A none no A.txt"]
+
+  expect rehearse([signed("A"), fast()]) fails io.Error { path: "Fast.txt", reason: :too_large, .. }
+  expect saved("A.txt").contains("\noverflow  2147483648  2038-01-19 03:14:08")
+  expect Fs.files.keys().sorted() == ["A.txt", "overview.txt"]
+  expect saved("overview.txt") == no_overview
+
+  expect rehearse([signed("A")]) == ["A.txt"]
+  expect saved("overview.txt") == """
+    Fleet overview, 2027-01-01 to 2060-12-31
+
+    Model  First change         Counter        Event     Wrong at start  Report
+    A      2038-01-19 03:14:08  signed 32-bit  overflow  no              A.txt
+
+    """
+}
+
+test "a fleet that's refused leaves the last overview and its reports as they were" {
+  _ = rehearse([signed("A")])
+  before = copy Fs.files
+  expect rehearse([named("EM/B", 32), named("EM_B", 32)]) fails NameClash { .. }
+  expect Fs.files == before
+  expect rehearse([named("A", 65)]) fails InvalidModel { .. }
+  expect Fs.files == before
+}
+
+test "an overview that's too large leaves the line that says there's none" {
+  fleet = List.filled_by(30, i => named("M{i + 1}", 32))
+  expect rehearse(fleet, 1000) fails io.Error { path: "overview.txt", reason: :too_large, .. }
+  expect fleet.all(model => saved("{model.name}.txt").contains("32-bit counter: 0 wraps"))
+  expect saved("overview.txt") == no_overview and Fs.files.size == 31
+}
+
+test "if that line can't be saved, no report is" {
+  grants.fake_folder().make_folders("overview.txt")
+  expect rehearse([named("A", 32)]) fails io.Error { path: "overview.txt", .. }
+  expect Fs.files.is_empty()
 }
 
 test "a model that's called overview keeps a report of its own" {
