@@ -38,6 +38,14 @@ pub fn write_reports(folder: grants.Writable, fleet: [Model], span: Span) -> Lis
   // The overview can't replace a report.
   claim before grants.Writable.save_with(_, name, _) { name.lower_ascii() != "overview.txt" }
 
+  // Whenever a report is replaced, overview.txt says that there's no overview. So wherever a
+  // rehearsal stops, an old one can't contradict a new report.
+  claim before grants.Writable.save_with(_, _, _) {
+    last grants.Writable.save(_, "overview.txt", contents) returned _
+      and contents
+        == "No overview: the last rehearsal has not finished, and reports here may be old or new.\n".bytes
+  }
+
   // The models take turns, and each one's save has its own name and its own report.
   claim before grants.Writable.save_with(_, name, _) {
     turn = grants.Writable.save_with.calls.size

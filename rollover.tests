@@ -283,6 +283,73 @@ test "a report or an overview is whole or missing, whatever goes wrong with the 
   if Fs.files.has("overview.txt") { expect whole.keys().all(name => Fs.files.has(name)) }
 }
 
+// Each rehearsal's span ends in a later year, so a file's text says which one saved it.
+fn span_until(year: Int) -> Span { span("2027-01-01", "{year}-12-31") }
+
+fn last_year_in(contents: [u8]) -> Int? {
+  (try contents.cut_bytes("2027-01-01 to ").1).cut('-').0.to_int()
+}
+
+// Whether overview.txt, if it's an overview, is as new as every report.
+fn has_no_stale_overview() -> Bool {
+  contents = Fs.files.get("overview.txt") else return true
+  year = last_year_in(contents) else return contents == no_overview.bytes
+  Fs.files.all((name, report) => {
+    name.starts_with(".") or (last_year_in(report) is some(other) and other <= year)
+  })
+}
+
+type Pick = a | b | too_large | invalid
+
+// Too small for any file, for any report, and for only the endless one.
+table Room  | bytes: Int {
+  no_file   | 50
+  no_report | 200
+  plenty    | 2000
+}
+
+// A rehearsal of two models makes fewer changes to the disk than this.
+type DiskChanges = Int where 0 <= it <= 40
+
+data Attempt { picks: [Pick?; 2], room: Room, power_lasts: DiskChanges?, seed: u8 }
+
+test "after any run of rehearsals, no overview stands beside a newer report" (
+  attempts: [Attempt; 4],
+) {
+  _ = write_reports(grants.fake_folder(), [named("a"), named("b")], span_until(2050))
+  for index, Attempt { picks, room, power_lasts, seed } in attempts {
+    fleet = picks.filter_map(pick => match try pick {
+      :a => named("a")
+      :b => signed("b")
+      :too_large => named("c", 23)
+      :invalid => named("d", 65)
+    })
+
+    before = copy Fs.files
+    Disk.power_loss_after = power_lasts else -1
+    folder = grants.fake_folder().with_max_file_size(room.bytes)
+    _ = write_reports(folder, fleet, span_until(2051 + index)) catch e {
+      if e is not io.Error(_) { expect Fs.files == before }
+    }
+
+    Disk.restart(seed)
+    expect has_no_stale_overview()
+  }
+}
+
+test "at no moment does an overview stand beside a newer report, whatever goes wrong" {
+  fleet = [named("a"), signed("b")]
+  _ = write_reports(grants.fake_folder(), fleet, span_until(2050))
+  always(has_no_stale_overview, () => {
+    simulate(() => sim.with_crashes(() => {
+      _ = write_reports(grants.fake_folder(), fleet, span_until(2051)) catch _ { return }
+      expect last_year_in(saved("overview.txt")) == 2051
+    }))
+
+    Disk.restart(Sim.below(9))
+  })
+}
+
 test "rehearsals that share a folder at the same time leave one whole report and overview" {
   widths = [30, 31, 32]
   whole = widths.map(width => {
