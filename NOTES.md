@@ -16,7 +16,9 @@
 10. An overflow is reported exactly at each tick in the span where a signed counter goes from its highest number to its lowest, and nowhere else.
 11. The overview has exactly one row for each model of the fleet. Rows go by first change, earliest first, and those with none come last. Ties keep the fleet's order.
 12. A model's first change is an event inside the span, and none of its counters has an earlier one that counts. An overflow, a leap day and an unsigned counter's wrap count. A signed counter's wrap alone doesn't.
-13. The overview is saved last, and only if all the reports were.
+13. The overview is saved last, and only if all the reports were. From before the first report is replaced until then, overview.txt holds only the line that says there's no overview.
+14. Unless rehearsals share a folder at the same time, an overview never stands beside a report that was saved after it.
+15. A fleet that's refused changes nothing in the folder.
 
 ## Other rules
 - A chip that leaps every fourth year is refused, and its fleet with it, unless its epoch is from 1 March 1900 to 28 February 2100.
@@ -47,5 +49,5 @@
 - If a signed counter wraps on a leap day's tick, that counts as a change, and the overview gives the row's whole label, "wrap, leap day".
 - First changes are compared to the nanosecond.
 - The overview doesn't repeat its headings, however many rows it has.
-- A rehearsal that fails leaves the last overview, even beside newer reports. Rehearsals that share a folder at the same time may leave one's overview beside another's reports.
+- If the disk fails just after overview.txt is replaced, the rehearsal fails, but the file may hold what was being saved. So a failed last save can leave the new overview, with all its reports.
 - A caller's pattern that lists every field of a `Model`, a `Reading` or an `Event` from before signed counters needs a `..`.

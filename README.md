@@ -63,7 +63,15 @@ A model's *first change* is the true time of its earliest overflow, leap day or 
 
 *Wrong at start* is `yes` if any of the model's `start` rows has a correction other than 0. It doesn't affect the order, so a model at the bottom may need a correction already.
 
-The overview is saved last, and only if all the reports were. So a rehearsal that fails leaves the last overview, perhaps beside newer reports. The folder's size limit applies to it too.
+Once a fleet is accepted, and before any report is replaced, overview.txt is replaced by this one line:
+
+```text
+No overview: the last rehearsal has not finished, and reports here may be old or new.
+```
+
+The overview replaces it last, and only if all the reports were saved. So the line stays if the rehearsal fails or is stopped. If the line can't be saved, the rehearsal fails with that error, and saves no report. The folder's size limit applies to both.
+
+So an overview never stands beside a report that was saved after it, unless rehearsals share a folder at the same time.
 
 ## Signed counters and the year 2038
 Many meters keep seconds from 1970 in a signed 32-bit counter. Describe one with `counter_formats`:
@@ -157,7 +165,7 @@ None of the package's own arithmetic overflows.
 - It has exactly one row for each model, and those with `none` come last.
 - A model's first change is an overflow, a leap day or an unsigned counter's wrap inside the span. It's `none` just when the span has no such event.
 - A model is wrong at the start just when one of its `start` rows has a correction other than 0.
-- The overview is saved at most once, after every report has been saved.
+- No report's save starts until the "No overview" line has been saved as overview.txt. The only other save of that file is the overview's, after every report has been saved.
 
 The next three rules are proved only if changes are compared by their true times. That they are is only tested.
 - Rows go by first change, earliest first, and ties keep the fleet's order.
@@ -173,6 +181,6 @@ They rely on std and unicode, to keep a save inside the folder, to make it whole
 - **The text of a report,** which includes its heading, its labels, and each printed count of wraps or overflows, date and correction. tests/stepped_device.tests compares saved reports, line by line, with those of a device that's stepped one tick at a time on std's dates. Spacing and pages are tested on fixed reports.
 - **The text of the overview,** which includes its first line, its headings and each printed cell. The same file compares saved overviews with the stepped devices'.
 - **Names and messages:** that a file's name keeps a model's other characters and loses those that are unsafe to print, that the `_` for Windows or the overview goes in front of those names and no others, that a pair of models is refused just when a disk that ignores case would give them one file, and what each refusal says.
-- **The disk.** Tests show that reports are saved on a disk that works. Simulations test that no report or overview is left half written when the disk fails, or when rehearsals share a folder. test/real_disk.sh tries links that lead out of the folder, a long name, a fleet of a thousand, and a report of nearly a million rows for each kind of counter. Nothing has been run on Windows.
+- **The disk.** Tests show that reports are saved on a disk that works. Simulations test that no report or overview is left half written when the disk fails, or when rehearsals share a folder. They also test that no overview stands beside a newer report, through failed saves, crashes and power cuts. test/real_disk.sh tries links that lead out of the folder, a long name, a fleet of a thousand, and a report of nearly a million rows for each kind of counter. Nothing has been run on Windows.
 
 That a value is below its counter's limit is checked on every call of `shown_time` and `number_of`.

@@ -14,6 +14,11 @@ const headings: List<Text> = [
   "Model", "First change", "Counter", "Event", "Wrong at start", "Report",
 ]
 
+// What overview.txt holds while reports are being replaced, since the last overview may contradict
+// them.
+pub const placeholder =
+  "No overview: the last rehearsal has not finished, and reports here may be old or new.\n"
+
 // `position` is the model's in its fleet.
 type Row { position: Size, name: Text, change: Change?, is_wrong_at_start: Bool }
 

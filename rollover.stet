@@ -23,8 +23,9 @@ import ./ticks
 // names in the order of the models. A report replaces any file of the same name. Last of all it
 // saves overview.txt, which says which model needs attention first, and isn't among those names.
 //
-// Every model is checked before anything is written. If a save fails, the earlier models have their
-// new reports, and no file is half written. The overview is saved only if all the reports were.
+// Every model is checked before anything is written. Then, before any report is replaced,
+// overview.txt is replaced by a line which says that there's no overview. If a later save fails,
+// that line stays, the earlier models have their new reports, and no file is half written.
 //
 // A report has a row for every wrap and overflow, and a narrow, fast counter can have billions. To
 // bound a report, limit the folder with `with_max_file_size`, or look at `Events.wrap_count` and
@@ -69,23 +70,33 @@ pub fn write_reports(folder: grants.Writable, fleet: [Model], span: Span) -> Lis
       and result == fleet.map(model => file_names.file_name(model.name))
   }
 
-  // The one other save is this fleet's overview. It comes last, once every report is saved.
+  // There are two other saves. The placeholder comes first, and this fleet's overview comes last,
+  // once every report is saved.
   claim before grants.Writable.save(_, name, contents) {
     name == "overview.txt"
-      and contents == overview.render(fleet, fleet.map(model => model.counters()), span).bytes
-      and grants.Writable.save_with.calls.size == fleet.size
-      and grants.Writable.save_with never failed
-      and grants.Writable.save never called
+      and if grants.Writable.save never called {
+        contents == overview.placeholder.bytes and grants.Writable.save_with never called
+      } else {
+        contents == overview.render(fleet, fleet.map(model => model.counters()), span).bytes
+          and grants.Writable.save_with.calls.size == fleet.size
+          and grants.Writable.save_with never failed
+          and grants.Writable.save.calls.size == 1
+          and grants.Writable.save never failed
+      }
   }
 
-  claim if succeeds { grants.Writable.save returned _ }
+  claim if succeeds {
+    grants.Writable.save.calls.size == 2 and grants.Writable.save never failed
+  }
 
   // It blames the disk only for a save that failed, and makes no more after one.
   claim if fails io.Error(_) {
     grants.Writable.save_with failed or grants.Writable.save failed
   }
 
-  claim before grants.Writable.save_with(_, _, _) { grants.Writable.save_with never failed }
+  claim before grants.Writable.save_with(_, _, _) {
+    grants.Writable.save_with never failed and grants.Writable.save never failed
+  }
 
   // A fleet is refused before anything is written.
   claim if fails InvalidModel or fails NameClash(_) {
@@ -97,6 +108,7 @@ pub fn write_reports(folder: grants.Writable, fleet: [Model], span: Span) -> Lis
 
   counters_by_model = fleet.map(model => model.counters())
   names = file_names.for_fleet(fleet)
+  folder.save(file_names.overview_name, overview.placeholder)
   for index, model in fleet {
     invariant grants.Writable.save_with.calls.size == index and reports.render.calls.size == index
 

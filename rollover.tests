@@ -63,9 +63,12 @@ test "each rehearsal replaces the overview, and returns only its reports' names"
   }
 }
 
-test "the last overview stays if a report's save fails, or the fleet is refused" {
+test "the last overview stays if the fleet is refused, but not if a report's save fails" {
   _ = write_reports(grants.fake_folder(), mixed_fleet(), far_span())
   before = saved("overview.txt")
+  refused = mixed_fleet() + [named("wide", 65)]
+  expect write_reports(grants.fake_folder(), refused, near_span()) fails InvalidModel { .. }
+  expect saved("overview.txt") == before
 
   // A folder that has a report's name makes its save fail.
   grants.fake_folder().remove("EM-300.txt")
@@ -75,11 +78,7 @@ test "the last overview stays if a report's save fails, or the fleet is refused"
     ..,
   }
 
-  expect saved("overview.txt") == before and saved("GPS week stamp.txt").contains("2039-01-01")
-
-  refused = mixed_fleet() + [named("wide", 65)]
-  expect write_reports(grants.fake_folder(), refused, near_span()) fails InvalidModel { .. }
-  expect saved("overview.txt") == before
+  expect saved("overview.txt") == no_overview and saved("GPS week stamp.txt").contains("2039-01-01")
 }
 
 test "if the overview's save fails, so does the rehearsal, with every report saved" {
@@ -87,7 +86,7 @@ test "if the overview's save fails, so does the rehearsal, with every report sav
   fleet = List.filled_by(50, i => named("m{i}"))
   folder = grants.fake_folder().with_max_file_size(2000)
   expect write_reports(folder, fleet, century()) fails io.Error { reason: :too_large, .. }
-  expect saved("overview.txt") == "old" and Fs.files.size == 51
+  expect saved("overview.txt") == no_overview and Fs.files.size == 51
 }
 
 const no_overview =
@@ -146,7 +145,7 @@ test "an overview that's too large leaves the line that says there's none" {
 
 test "if that line can't be saved, no report is" {
   grants.fake_folder().make_folders("overview.txt")
-  expect rehearse([named("A", 32)]) fails io.Error { path: "overview.txt", .. }
+  expect rehearse([named("A", 32)]) fails io.Error { path: "overview.txt", reason: :is_folder, .. }
   expect Fs.files.is_empty()
 }
 
@@ -161,7 +160,7 @@ test "a model that's called overview keeps a report of its own" {
 test "a name that looks like a path stays in the folder" {
   name = each("../up", "/etc/passwd", "sub/down", "..", ".", "a\0b")
   names = write_reports(grants.fake_folder(), [named(name)], century())
-  expect Fs.files.keys() == names + ["overview.txt"] and not names[0].has('/')
+  expect Fs.files.keys() == ["overview.txt"] + names and not names[0].has('/')
 }
 
 test "nothing is written if any model is invalid" {
@@ -181,7 +180,7 @@ test "nothing is written if two reports would share a file" {
 
 test "a model that's named after a Windows device gets a _ on its file, but not in its heading" {
   expect write_reports(grants.fake_folder(), [named("AUX")], century()) == ["_AUX.txt"]
-  expect Fs.files.keys() == ["_AUX.txt", "overview.txt"]
+  expect Fs.files.keys() == ["overview.txt", "_AUX.txt"]
   expect saved("_AUX.txt").contains("Model     AUX\n")
 }
 
@@ -241,7 +240,7 @@ test "a long name gets a report with the whole name, unless it's cut short to an
     century(),
   ) fails NameClash { .. }
   names = write_reports(grants.fake_folder(), [named(long), named("b")], century())
-  expect Fs.files.keys() == names + ["overview.txt"]
+  expect Fs.files.keys() == ["overview.txt"] + names
   expect saved(names[0]).contains("Model     {long}\n")
 }
 
@@ -253,13 +252,18 @@ test "the folder's size limit stops an endless report, and leaves the old one" {
     ..,
   }
 
-  expect Fs.files.keys().sorted() == ["fast.txt", "slow.txt"] and saved("fast.txt") == "old"
+  expect Fs.files.keys().sorted() == ["fast.txt", "overview.txt", "slow.txt"]
+  expect saved("fast.txt") == "old" and saved("overview.txt") == no_overview
 }
 
 test "a save that fails stops the rehearsal" {
   folder = grants.fake_folder().with_max_file_size(200_000)
   expect write_reports(folder, [named("fast", 1), named("slow")], century()) fails io.Error(_)
-  expect Fs.files.is_empty()
+  expect Fs.files.keys() == ["overview.txt"] and saved("overview.txt") == no_overview
+}
+
+fn has_overview() -> Bool {
+  Fs.files.has("overview.txt") and saved("overview.txt") != no_overview
 }
 
 test "a report or an overview is whole or missing, whatever goes wrong with the disk" {
@@ -272,15 +276,16 @@ test "a report or an overview is whole or missing, whatever goes wrong with the 
 
   simulate(() => sim.with_crashes(() => {
     names = write_reports(grants.fake_folder(), fleet, century()) catch _ { return }
-    expect names.all(name => Fs.files.has(name)) and Fs.files.has("overview.txt")
+    expect names.all(name => Fs.files.has(name)) and has_overview()
   }))
 
   Disk.restart(Sim.below(9))
   for name, contents in whole {
-    if Fs.files.get(name) is some(found) { expect found == contents }
+    is_saved = if name == "overview.txt" { has_overview() } else { Fs.files.has(name) }
+    if is_saved { expect Fs.files[name] == contents }
   }
 
-  if Fs.files.has("overview.txt") { expect whole.keys().all(name => Fs.files.has(name)) }
+  if has_overview() { expect whole.keys().all(name => Fs.files.has(name)) }
 }
 
 // Each rehearsal's span ends in a later year, so a file's text says which one saved it.
@@ -290,12 +295,13 @@ fn last_year_in(contents: [u8]) -> Int? {
   (try contents.cut_bytes("2027-01-01 to ").1).cut('-').0.to_int()
 }
 
-// Whether overview.txt, if it's an overview, is as new as every report.
+// Whether overview.txt, if it's an overview, is as new as every report. A save's part file isn't
+// one.
 fn has_no_stale_overview() -> Bool {
   contents = Fs.files.get("overview.txt") else return true
   year = last_year_in(contents) else return contents == no_overview.bytes
   Fs.files.all((name, report) => {
-    name.starts_with(".") or (last_year_in(report) is some(other) and other <= year)
+    not name.ends_with(".txt") or (last_year_in(report) is some(other) and other <= year)
   })
 }
 

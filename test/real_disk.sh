@@ -8,6 +8,8 @@ stet build tests/rehearse/main.stet -o "$work/rehearse"
 mkdir -p "$work/disk/reports" "$work/disk/outside"
 cd "$work/disk"
 
+no_overview="No overview: the last rehearsal has not finished, and reports here may be old or new."
+
 check() {
   [ "$2" = "$3" ] || { echo "$1: expected $3, but found $2" >&2; exit 1; }
 }
@@ -27,6 +29,7 @@ for name in old new; do
   check "exit code with a link at $name.txt" "$status" 1
 done
 check "files behind the links" "$(ls -A outside) $(cat outside/old)" "old kept"
+check "overview after a failure" "$(cat reports/overview.txt)" "$no_overview"
 
 # Nor does a link at the overview's name.
 ln -sf ../outside/old reports/overview.txt
@@ -34,6 +37,7 @@ status=0
 ../rehearse 32 linked 2> /dev/null || status=$?
 check "exit code with a link at overview.txt" "$status" 1
 check "file behind that link" "$(cat outside/old)" kept
+check "reports saved beside that link" "$(ls reports | grep -c linked)" 0
 rm reports/overview.txt
 
 # A large fleet's models all tie, so its overview has them in the fleet's order.
