@@ -121,6 +121,40 @@ test "a week counter starts March 2100 with February's tick, and then has its le
     .contains("From        Correction\n2100-03-01  +1d\n\n")
 }
 
+test "the calendar's table doesn't say that a counter has the extra day before its next tick" {
+  chip = Model {
+    ..unix_model(16, :every_fourth_year),
+    name: "W",
+    tick: TickLength { seconds: 604_800 },
+  }
+
+  calendar = """
+    Count days as the device does, with a 29 February in every fourth year, even 2100.
+
+    Calendar correction, by true date
+    From        Correction
+    2100-02-20  0
+    2100-03-01  +1d
+    A counter's own table includes each extra day, from its first tick on or after 1 March.
+
+    16-bit counter: 0 wraps
+
+    """
+  expect report(chip, span("2100-02-20", "2100-03-03")).cut_text("row's tick.\n").1
+    == calendar + """
+      Event  Tick  True time            Shown before  Shown                Jump  Correction
+      start  6790  2100-02-18 00:00:00                2100-02-18 00:00:00        0
+
+      """
+  expect report(chip, span("2100-02-20", "2100-03-10")).cut_text("row's tick.\n").1
+    == calendar + """
+      Event     Tick  True time            Shown before  Shown                Jump  Correction
+      start     6790  2100-02-18 00:00:00                2100-02-18 00:00:00        0
+      leap day  6792  2100-03-04 00:00:00                2100-03-03 00:00:00        +1d
+
+      """
+}
+
 test "a leap day before the span isn't listed, even on the start's tick" {
   chip = Model { ..gps_model(), counter_widths: [16], calendar: :every_fourth_year }
   expect last_table(chip, "2100-03-08", "2100-03-31") == """
