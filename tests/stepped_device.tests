@@ -119,12 +119,15 @@ fn counter_lines(model: Model, format: CounterFormat, span: Span) -> List<Text> 
   ["signed {width}-bit counter: {overflow_text}, {wrap_text}"] + rows
 }
 
+const extra_day_rule =
+  "A counter's own table includes each extra day, from its first tick on or after 1 March."
+
 fn calendar_lines(model: Model, span: Span) -> List<Text> {
   first = max(model.epoch, span.first_day)
   if model.calendar is :gregorian or first > span.last_day { return [] }
   var lines: List<Text> = [
     "Count days as the device does, with a 29 February in every fourth year, even 2100.",
-    "Calendar correction, which each counter's correction includes",
+    "Calendar correction, by true date",
     "From Correction",
     "{first} {offset_text(extra_days(model, first) * whole_day)}",
   ]
@@ -136,7 +139,7 @@ fn calendar_lines(model: Model, span: Span) -> List<Text> {
     }
   }
 
-  lines
+  lines + [extra_day_rule]
 }
 
 fn expected_lines(model: Model, span: Span) -> List<Text> {
@@ -287,6 +290,48 @@ test "any fleet's reports are those of its stepped devices" (
   first_day = time.Date.from_day_number(epoch + min(a, b) * seconds / 86_400)
   last_day = time.Date.from_day_number(epoch + max(a, b) * seconds / 86_400)
   check_reports(fleet, Span(first_day, last_day))
+}
+
+// The centuries from 2100 to 2500, of which 2400 has a true leap day.
+type Century = Int where 21 <= it <= 25
+type DaysAround = Int where 0 <= it <= 40
+
+// This reads a report as an engineer would. Its counter never wraps, so the calendar's correction
+// is all that it needs.
+test "a report's tables agree from each day's first tick, and it says so if they differ before" (
+  seconds: Seconds,
+  days_early: DaysEarly,
+  century: Century,
+  before: DaysAround,
+  after: DaysAround,
+) {
+  epoch = time.Date.from_day_number(date(2100, 2, 28).day_number() - days_early)
+  march = date(100 * century, 3, 1).day_number()
+  span = Span(time.Date.from_day_number(march - before), time.Date.from_day_number(march + after))
+  model = Model { ..chip([64], epoch, seconds), counter_formats: [] }
+  _ = rollover.write_reports(grants.fake_folder(), [model], span)
+  lines = saved_lines("chip.txt")
+
+  // Each row's true time, or its date in the calendar's table, and its correction.
+  rows = lines.map(line => line.split(' ').map(word => "{word}"))
+  by_date = rows.filter(row => time.Date.parse(row[0]) is not none).map(row => (row[0], row[1]))
+  by_tick = rows.filter(row => row[0] is "start" | "leap").map(row => {
+    ("{row[row.size - 5]} {row[row.size - 4]}", row[row.size - 1])
+  })
+
+  for day in max(epoch, span.first_day).through(span.last_day) {
+    wanted = correction_at(by_date, "{day}")
+    if correction_at(by_tick, "{day} 00:00:00") != wanted { expect lines.has(extra_day_rule) }
+
+    tick = ((day.day_number() - epoch.day_number()) * 86_400).ceil_div(seconds)
+    if true_day(model, tick) == day {
+      expect correction_at(by_tick, time_text(model, :gregorian, tick)) == wanted
+    }
+  }
+}
+
+fn correction_at(rows: [(Text, Text)], when: Str) -> Text {
+  (rows.last_where(row => row.0 <= when) else panic("no row is in force")).1
 }
 
 // Ticks of a few half days, from epochs that are days apart, often tie and meet the leap day.
