@@ -40,6 +40,8 @@ wrap      4294967296  2106-02-07 06:28:16  2106-02-06 06:28:15  1970-01-01 00:00
 
 Add a row's correction to the shown time, **counting days on the device's own calendar**, until the next row. demo/main.stet rehearses a fleet of four models.
 
+For a chip that leaps every fourth year, a table headed "Calendar correction, by true date" comes before the counters'. Don't add it to theirs. A counter's own table includes each extra day, from its first tick on or after 1 March, which for a long tick may be days later. The report says so too.
+
 The `start` row is the tick that the device holds as the span opens: the last one at or before 00:00:00 on the first day. So its true time can be before the span. If the span opens before the epoch, `start` is tick 0, and if it ends before the epoch too, the table only says "No tick falls in the span." A wrap, an overflow or a leap day has its own row, after `start`, just when its tick is inside the span, and only those wraps and overflows are counted.
 
 If a tick isn't a whole number of nanoseconds, a row's correction may be a nanosecond out at later ticks. That can cross midnight: a count of sixtieths of a second from 1970 is corrected to 1972-12-31 23:59:59.999999999 as 1973 begins. A tick's own correction, which `counter.reading(tick)` gives, is exact.
@@ -178,7 +180,7 @@ They follow a counter's rows and the overview's until they're turned into text, 
 They rely on std and unicode, to keep a save inside the folder, to make it whole or not at all, and to say which names differ only in case or in how an accent was typed.
 
 ## What's only tested
-- **The text of a report,** which includes its heading, its labels, and each printed count of wraps or overflows, date and correction. tests/stepped_device.tests compares saved reports, line by line, with those of a device that's stepped one tick at a time on std's dates. Spacing and pages are tested on fixed reports.
+- **The text of a report,** which includes its heading, its labels, and each printed count of wraps or overflows, date and correction. tests/stepped_device.tests compares saved reports, line by line, with those of a device that's stepped one tick at a time on std's dates, and reads the calendar's table against a counter's. Spacing and pages are tested on fixed reports.
 - **The text of the overview,** which includes its first line, its headings and each printed cell. The same file compares saved overviews with the stepped devices'.
 - **Names and messages:** that a file's name keeps a model's other characters and loses those that are unsafe to print, that the `_` for Windows or the overview goes in front of those names and no others, that a pair of models is refused just when a disk that ignores case would give them one file, and what each refusal says.
 - **The disk.** Tests show that reports are saved on a disk that works. Simulations test that no report or overview is left half written when the disk fails, or when rehearsals share a folder. They also test that no overview stands beside a newer report, through failed saves, crashes and power cuts. test/real_disk.sh tries links that lead out of the folder, a long name, a fleet of a thousand, and a report of nearly a million rows for each kind of counter. Nothing has been run on Windows.

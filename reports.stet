@@ -20,6 +20,9 @@ const headings: List<Text> = [
   "Event", "Tick", "True time", "Shown before", "Shown", "Jump", "Correction",
 ]
 
+const extra_day_note =
+  "A counter's own table includes each extra day, from its first tick on or after 1 March."
+
 // Passes the report to `add` in pieces. `counters` are the model's.
 pub fn render<E>(model: Model, counters: [Counter], span: Span, add: fn([u8]) fails E) fails E {
   // Each counter gets one table, in order.
@@ -69,7 +72,8 @@ fn tick_text(tick: TickLength) -> Text {
   if tick.divided_by == 1 { "{tick.seconds} s" } else { "{tick.seconds}/{tick.divided_by} s" }
 }
 
-// Lists the calendar's part of the correction by true date, which is the same for every counter.
+// Lists the calendar's part of the correction by true date. A counter's correction only changes at
+// a tick, so its table may have each extra day later.
 fn calendar_section(model: Model, span: Span) -> Text {
   claim terminates
 
@@ -98,8 +102,9 @@ fn calendar_section(model: Model, span: Span) -> Text {
   """
     Count days as the device does, with a 29 February in every fourth year, even 2100.
 
-    Calendar correction, which each counter's correction includes
-    {unicode.format_table(rows, [])}
+    Calendar correction, by true date
+    {unicode.format_table(rows, [])}{extra_day_note}
+
     """
 }
 

@@ -21,10 +21,11 @@ test "a report lists each counter's wraps, jumps and corrections" {
     Times are in UTC. Add a row's correction to the shown time, until the next row's tick.
     Count days as the device does, with a 29 February in every fourth year, even 2100.
 
-    Calendar correction, which each counter's correction includes
+    Calendar correction, by true date
     From        Correction
     2027-01-01  0
     2100-03-01  +1d
+    A counter's own table includes each extra day, from its first tick on or after 1 March.
 
     31-bit counter: 2 wraps
     Event           Tick  True time            Shown before         Shown                Jump              Correction
@@ -118,7 +119,7 @@ test "a week counter starts March 2100 with February's tick, and then has its le
 
     """
   expect report(chip, span("2100-03-01", "2100-03-31"))
-    .contains("From        Correction\n2100-03-01  +1d\n\n")
+    .contains("From        Correction\n2100-03-01  +1d\n{extra_day_note}\n\n")
 }
 
 test "the calendar's table doesn't say that a counter has the extra day before its next tick" {
@@ -210,14 +211,15 @@ test "a span that opens before the epoch starts at tick 0, unless it ends before
 
 test "the calendar's correction is listed only from the epoch on" {
   chip = unix_model(32, :every_fourth_year)
-  expect report(chip, span("1800-01-01", "1970-01-01")).contains("Correction\n1970-01-01  0\n\n")
+  expect report(chip, span("1800-01-01", "1970-01-01"))
+    .contains("Correction\n1970-01-01  0\n{extra_day_note}\n\n")
   expect report(chip, span("1800-01-01", "1969-12-31"))
     .ends_with("next row's tick.\n\n32-bit counter: 0 wraps\nNo tick falls in the span.\n")
 }
 
 test "the calendar's correction is listed up to the span's last day" {
   expect report(unix_model(64, :every_fourth_year), span("2100-03-01", "2200-03-01"))
-    .contains("Correction\n2100-03-01  +1d\n2200-03-01  +2d\n\n")
+    .contains("Correction\n2100-03-01  +1d\n2200-03-01  +2d\n{extra_day_note}\n\n")
 }
 
 test "a wrap on the leap day is one row" {
@@ -281,7 +283,7 @@ test "a signed counter's leap day, wrap and overflow are listed in order" {
 
     """
   expect report(chip, span("2038-01-20", "2180-12-31"))
-    .contains("From        Correction\n2038-01-20  0\n2100-03-01  +1d\n\n")
+    .contains("From        Correction\n2038-01-20  0\n2100-03-01  +1d\n{extra_day_note}\n\n")
 }
 
 test "an overflow on the leap day is one row, and isn't listed the day after" {
