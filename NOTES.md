@@ -9,7 +9,7 @@
 3. For a chip that treats every fourth year as a leap year, the calendar's correction is zero before 1 March 2100, and one day from then until 1 March 2200.
 4. Applying the correction for a tick to what a device shows gives the true date and time.
 5. Reports are written only into the granted folder.
-6. Each model gets a report of its own, and no report is left half written.
+6. Each model of the fleet gets a report of its own, and no report is left half written.
 7. At every moment of the span from the epoch on, a counter's table has a row in force, and that row's correction is the one that the device needs then, to within a nanosecond.
 8. A wrap or an overflow is listed and counted only if its tick is inside the span.
 9. No report gets a file name that Windows reserves, by the owner's list, on any system.
@@ -26,7 +26,7 @@
 - The 2100 rule is about the calendar's part of the correction. A counter that has wrapped or overflowed needs more, on any calendar.
 - A row's correction may be a nanosecond out at later ticks, if a tick isn't a whole number of nanoseconds. A tick's own correction is exact.
 - Ticks under a nanosecond and widths over 64 bits are refused.
-- A clash of file names refuses the fleet. Files aren't numbered.
+- A clash of file names refuses the fleet. Clashes are looked for only within one fleet, and files aren't numbered.
 - A caller's deadline doesn't stop a report. The folder's size limit bounds it.
 - All times are UTC without leap seconds, and a device's oscillator is taken not to drift.
 - A tick's time is rounded down to a nanosecond, counting from the epoch each time. A negative number's is too, so it's rounded away from the epoch.
@@ -44,7 +44,7 @@
 - Whether Windows reserves a name is judged after its characters are replaced and it's cut short. So "AUX", 300 spaces and "x" gets the `_`, since the cut leaves only spaces after AUX.
 - Names are compared for a clash with their `_` for Windows, so "AUX" clashes with "_aux".
 - A symbolic link or a folder that has a report's name, or the overview's, isn't replaced. That save fails, even if the link stays inside the granted folder.
-- Reports of models that aren't in the fleet are left in the folder. Only overview.txt is always replaced, whatever it holds.
+- A report replaces any ordinary file of its name, whatever it holds, even the report of a model from an earlier fleet. So does the overview. Files with other names are left in the folder.
 - A report's name gets a `_` if it would clash with overview.txt, so "Overview" gets _Overview.txt, and clashes with "_overview".
 - If a signed counter wraps on a leap day's tick, that counts as a change, and the overview gives the row's whole label, "wrap, leap day".
 - First changes are compared to the nanosecond.

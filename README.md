@@ -115,6 +115,9 @@ So that reports can be copied to Windows, a file's name gets `_` in front if the
 
 `write_reports` returns the reports' names in the fleet's order, without the overview's. It fails with `InvalidModel`, or with `NameClash` if two models would share a file, before it writes anything. So one such model stops its whole fleet. Files aren't numbered, so rename one of a pair such as "EM/B" and "EM_B", or "mW-1" and "MW-1". If a save fails, even the overview's, it stops with that `io.Error`. `Span` fails with `BackwardSpan` if its last day is before its first.
 
+## The folder
+**A report replaces any ordinary file of its name, whatever it holds.** Clashes are looked for only within one fleet. So if you rehearse "EM/B", and later "EM_B" alone into the same folder, EM/B's report is lost, since nothing can tell that from a renamed model. Give each fleet a folder of its own to avoid that. Files with other names are left, even the reports of models that have left the fleet.
+
 ## The numbers behind a report
 `model.counters()` returns a `Counter` for each of the model's, in order. It has a `width` and `is_signed`.
 
@@ -183,6 +186,6 @@ They rely on std and unicode, to keep a save inside the folder, to make it whole
 - **The text of a report,** which includes its heading, its labels, and each printed count of wraps or overflows, date and correction. tests/stepped_device.tests compares saved reports, line by line, with those of a device that's stepped one tick at a time on std's dates, and reads the calendar's table against a counter's. Spacing and pages are tested on fixed reports.
 - **The text of the overview,** which includes its first line, its headings and each printed cell. The same file compares saved overviews with the stepped devices'.
 - **Names and messages:** that a file's name keeps a model's other characters and loses those that are unsafe to print, that the `_` for Windows or the overview goes in front of those names and no others, that a pair of models is refused just when a disk that ignores case would give them one file, and what each refusal says.
-- **The disk.** Tests show that reports are saved on a disk that works. Simulations test that no report or overview is left half written when the disk fails, or when rehearsals share a folder. They also test that no overview stands beside a newer report, through failed saves, crashes and power cuts. test/real_disk.sh tries links that lead out of the folder, a long name, a fleet of a thousand, and a report of nearly a million rows for each kind of counter. Nothing has been run on Windows.
+- **The disk.** Tests show that reports are saved on a disk that works, and replace the files of their names. Simulations test that no report or overview is left half written when the disk fails, or when rehearsals share a folder. They also test that no overview stands beside a newer report, through failed saves, crashes and power cuts. test/real_disk.sh tries links that lead out of the folder, a long name, a fleet of a thousand, and a report of nearly a million rows for each kind of counter. Nothing has been run on Windows.
 
 That a value is below its counter's limit is checked on every call of `shown_time` and `number_of`.

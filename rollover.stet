@@ -20,8 +20,9 @@ import ./spans
 import ./ticks
 
 // Writes one report for each model into the folder, which has to exist, and returns the files'
-// names in the order of the models. A report replaces any file of the same name. Last of all it
-// saves overview.txt, which says which model needs attention first, and isn't among those names.
+// names in the order of the models. A report replaces any ordinary file of the same name, even an
+// earlier fleet's report. Last of all it saves overview.txt, which says which model needs attention
+// first, and isn't among those names.
 //
 // Every model is checked before anything is written. Then, before any report is replaced,
 // overview.txt is replaced by a line which says that there's no overview. If a later save fails,

@@ -157,6 +157,34 @@ test "a model that's called overview keeps a report of its own" {
   expect saved("overview.txt").ends_with("  _{name}.txt\n")
 }
 
+test "a report replaces that of an earlier fleet's model with the same file, and no other" {
+  _ = rehearse([signed("EM/B"), named("C", 32)])
+  before = saved("C.txt")
+  expect saved("EM_B.txt").contains("Model     EM/B\n")
+
+  expect rehearse([named("EM_B", 32)]) == ["EM_B.txt"]
+  expect saved("EM_B.txt").contains("Model     EM_B\n")
+  expect saved("EM_B.txt").contains("\n32-bit counter: 0 wraps\n")
+  expect saved("C.txt") == before and overview_rows() == ["EM_B none no EM_B.txt"]
+}
+
+test "a report replaces any ordinary file of its name, whatever it holds" (contents: List<u8>) {
+  _ = rehearse([named("A")])
+  report = saved("A.txt")
+
+  // The second file is over the folder's size limit.
+  Fs.files["A.txt"] = contents + List.filled(each(0, 2001), u8(0))
+  expect rehearse([named("A")], 2000) == ["A.txt"] and saved("A.txt") == report
+}
+
+test "where a disk ignores case, a report replaces an earlier one whose name differs only in that" {
+  Fs.ignores_case = true
+  _ = rehearse([named("mW-1")])
+  expect rehearse([named("MW-1")]) == ["MW-1.txt"]
+  reports = Fs.files.keys().filter(name => name != "overview.txt")
+  expect reports.size == 1 and saved(reports[0]).contains("Model     MW-1\n")
+}
+
 test "a name that looks like a path stays in the folder" {
   name = each("../up", "/etc/passwd", "sub/down", "..", ".", "a\0b")
   names = write_reports(grants.fake_folder(), [named(name)], century())
