@@ -8,7 +8,7 @@
 2. A wrap is reported exactly at the tick where a counter returns to zero, and nowhere else.
 3. For a chip that treats every fourth year as a leap year, the calendar's correction is zero before 1 March 2100, and one day from then until 1 March 2200.
 4. Applying the correction for a tick to what a device shows gives the true date and time.
-5. Reports are written only into the granted folder.
+5. Reports are written only into the granted folder, which is whatever has its path at each save.
 6. Each model of the fleet gets a report of its own, and no report is left half written.
 7. At every moment of the span from the epoch on, a counter's table has a row in force, and that row's correction is the one that the device needs then, to within a nanosecond.
 8. A wrap or an overflow is listed and counted only if its tick is inside the span.
@@ -17,7 +17,7 @@
 11. The overview has exactly one row for each model of the fleet. Rows go by first change, earliest first, and those with none come last. Ties keep the fleet's order.
 12. A model's first change is an event inside the span, and none of its counters has an earlier one that counts. An overflow, a leap day and an unsigned counter's wrap count. A signed counter's wrap alone doesn't.
 13. The overview is saved last, and only if all the reports were. From before the first report is replaced until then, overview.txt holds only the line that says there's no overview.
-14. Unless rehearsals share a folder at the same time, an overview never stands beside a report that was saved after it.
+14. Unless rehearsals share a folder at the same time, or it's replaced during one, an overview never stands beside a report that was saved after it.
 15. A fleet that's refused changes nothing in the folder.
 
 ## Other rules
@@ -43,6 +43,7 @@
 - Only the names on the owner's list get the `_` for Windows.
 - Whether Windows reserves a name is judged after its characters are replaced and it's cut short. So "AUX", 300 spaces and "x" gets the `_`, since the cut leaves only spaces after AUX.
 - Names are compared for a clash with their `_` for Windows, so "AUX" clashes with "_aux".
+- If the granted folder is moved or replaced during a rehearsal, nothing notices. A save may fail, or the rehearsal may succeed with its files split over two folders.
 - A symbolic link or a folder that has a report's name, or the overview's, isn't replaced. That save fails, even if the link stays inside the granted folder.
 - A report replaces any ordinary file of its name, whatever it holds, even the report of a model from an earlier fleet. So does the overview. Files with other names are left in the folder.
 - A report's name gets a `_` if it would clash with overview.txt, so "Overview" gets _Overview.txt, and clashes with "_overview".

@@ -73,7 +73,7 @@ No overview: the last rehearsal has not finished, and reports here may be old or
 
 The overview replaces it last, and only if all the reports were saved. So the line stays if the rehearsal fails or is stopped. If the line can't be saved, the rehearsal fails with that error, and saves no report. The folder's size limit applies to both.
 
-So an overview never stands beside a report that was saved after it, unless rehearsals share a folder at the same time.
+So an overview never stands beside a report that was saved after it, unless rehearsals share a folder at the same time, or the folder is replaced during one.
 
 ## Signed counters and the year 2038
 Many meters keep seconds from 1970 in a signed 32-bit counter. Describe one with `counter_formats`:
@@ -117,6 +117,8 @@ So that reports can be copied to Windows, a file's name gets `_` in front if the
 
 ## The folder
 **A report replaces any ordinary file of its name, whatever it holds.** Clashes are looked for only within one fleet. So if you rehearse "EM/B", and later "EM_B" alone into the same folder, EM/B's report is lost, since nothing can tell that from a renamed model. Give each fleet a folder of its own to avoid that. Files with other names are left, even the reports of models that have left the fleet.
+
+**Nobody should move or replace the folder during a rehearsal.** The granted folder is whatever has its path at each save. If another folder takes its place, or a link to one, the later reports and the overview go there and replace files of their names, and the rehearsal may still succeed. That folder doesn't get the "No overview" line first.
 
 ## The numbers behind a report
 `model.counters()` returns a `Counter` for each of the model's, in order. It has a `width` and `is_signed`.

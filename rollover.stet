@@ -28,6 +28,8 @@ import ./ticks
 // overview.txt is replaced by a line which says that there's no overview. If a later save fails,
 // that line stays, the earlier models have their new reports, and no file is half written.
 //
+// The folder is whatever has its path at each save, so nobody should move or replace it meanwhile.
+//
 // A report has a row for every wrap and overflow, and a narrow, fast counter can have billions. To
 // bound a report, limit the folder with `with_max_file_size`, or look at `Events.wrap_count` and
 // `Events.overflow_count` first.

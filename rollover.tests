@@ -185,6 +185,17 @@ test "where a disk ignores case, a report replaces an earlier one whose name dif
   expect reports.size == 1 and saved(reports[0]).contains("Model     MW-1\n")
 }
 
+test "a grant follows its folder's path, and not the folder that was moved from there" {
+  io.make_folders("reports")
+  folder = grants.writable("reports")
+  _ = write_reports(folder, [named("a")], century())
+  io.rename("reports", "moved")
+  io.make_folders("reports")
+  _ = write_reports(folder, [named("b")], century())
+  expect Fs.files.keys().sorted()
+    == ["moved/a.txt", "moved/overview.txt", "reports/b.txt", "reports/overview.txt"]
+}
+
 test "a name that looks like a path stays in the folder" {
   name = each("../up", "/etc/passwd", "sub/down", "..", ".", "a\0b")
   names = write_reports(grants.fake_folder(), [named(name)], century())
