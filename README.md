@@ -173,9 +173,7 @@ None of the package's own arithmetic overflows.
 - A model's first change is an overflow, a leap day or an unsigned counter's wrap inside the span. It's `none` just when the span has no such event.
 - A model is wrong at the start just when one of its `start` rows has a correction other than 0.
 - No report's save starts until the "No overview" line has been saved as overview.txt. The only other save of that file is the overview's, after every report has been saved.
-
-The next three rules are proved only if changes are compared by their true times. That they are is only tested.
-- Rows go by first change, earliest first, and ties keep the fleet's order.
+- Rows go by the true time of their first change, earliest first, and ties keep the fleet's order.
 - None of a model's counters has a change in the span before its first change. On a tie it's the first counter's.
 - From the span's first tick until a model's first change, its displays only go forward, and their corrections stay the same to within a nanosecond.
 

@@ -4,7 +4,7 @@ must only panic explicitly
 
 import ./counters { Counter }
 import ./events { Event, Events, overflows, returns_to_zero, slips }
-import ./instants { Instant }
+import ./instants { Instant, instant_of }
 import ./spans { Span }
 import ./ticks { Tick, later_ticks_come_later }
 
@@ -12,7 +12,7 @@ import ./ticks { Tick, later_ticks_come_later }
 // alone, where the display just moves on.
 pub data Change { counter: Counter, event: Event }
 
-pub fn Change.instant(self) -> Instant { @counter.timebase.instant_of(@event.reading.tick) }
+fn Change.instant(self) -> Instant { @counter.timebase.instant_of(@event.reading.tick) }
 
 // Returns the earliest change of any of a model's counters. On a tie it's the first counter's.
 pub fn first_change(counters: [Counter], span: Span) -> Change? {
@@ -70,6 +70,10 @@ pub fn is_sooner(a: Change?, b: Change?) -> Bool {
   first.instant() < second.instant()
 }
 
+// The true time that a change's row gives. Claims go by this and not by `Change.instant`, so that
+// they fail if the code compares changes by anything else.
+pub spec fn Change.true_instant(self) -> Int { instant_of(:gregorian, @event.reading.true_time) }
+
 pub spec fn counts_as_change(counter: Counter, tick: Tick) -> Bool {
   overflows(counter, tick)
     or slips(counter, tick)
@@ -95,8 +99,9 @@ pub spec fn is_first_change(first: Change?, counters: [Counter], span: Span) -> 
   change = first else return is_quiet_until(counters, span, span.end())
   changes_at(change.counter, span, change.event.reading.tick)
     and change.event.is_true_of(change.counter)
-    and is_quiet_until(counters, span, change.instant())
+    and is_quiet_until(counters, span, change.true_instant())
     and any index, counter in counters {
-      counter == change.counter and is_quiet_until(counters[..index], span, change.instant() + 1)
+      counter == change.counter
+        and is_quiet_until(counters[..index], span, change.true_instant() + 1)
     }
 }

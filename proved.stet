@@ -180,7 +180,7 @@ pub proof fn nothing_goes_wrong_before_first_change(
   require counters.has(counter), from < to
   require is_in_span(counter, span, from + 1), is_in_span(counter, span, to)
   require if first_change(counters, span) is some(first) {
-    counter.timebase.instant_of(to) < first.instant()
+    counter.timebase.instant_of(to) < first.true_instant()
   }
 
   spec before = counter.reading(from)
