@@ -1,7 +1,7 @@
 # Notes
 
 ## Open questions
-- **Is `_overview.txt` the right file for a model that's called "overview"?** Its report used to be overview.txt, which the overview would now replace, against rule 6. The ticket doesn't say what to do. So that report gets `_` in front, as one for "AUX" does, and the fleet still gets all its reports and its overview. The cost is that the file's name changes, and that "overview" now clashes with "_overview". The alternatives are to refuse such a fleet, or to save no overview for it.
+- **May a rehearsal that fails in its very last step leave the real overview?** The "No overview" line is to stay if a rehearsal fails. But a save syncs the folder after it has replaced the file. If that sync fails for the overview, the rehearsal fails with the new overview in place. Every report was saved by then, so the overview is true, and it's left. Putting the line back would take another save on a disk that has just failed.
 
 ## Rules that must always hold
 1. Converting a counter to a date and back gives the same counter, for every value below the limit of its width, whether it's signed or not.
@@ -50,5 +50,4 @@
 - If a signed counter wraps on a leap day's tick, that counts as a change, and the overview gives the row's whole label, "wrap, leap day".
 - First changes are compared to the nanosecond.
 - The overview doesn't repeat its headings, however many rows it has.
-- If the disk fails just after overview.txt is replaced, the rehearsal fails, but the file may hold what was being saved. So a failed last save can leave the new overview, with all its reports.
 - A caller's pattern that lists every field of a `Model`, a `Reading` or an `Event` from before signed counters needs a `..`.

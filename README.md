@@ -71,7 +71,7 @@ Once a fleet is accepted, and before any report is replaced, overview.txt is rep
 No overview: the last rehearsal has not finished, and reports here may be old or new.
 ```
 
-The overview replaces it last, and only if all the reports were saved. So the line stays if the rehearsal fails or is stopped. If the line can't be saved, the rehearsal fails with that error, and saves no report. The folder's size limit applies to both.
+The overview replaces it last, and only if all the reports were saved. So the line stays if the rehearsal fails or is stopped before then. If the line can't be saved, the rehearsal fails with that error, and saves no report. The folder's size limit applies to both.
 
 So an overview never stands beside a report that was saved after it, unless rehearsals share a folder at the same time, or the folder is replaced during one.
 
