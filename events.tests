@@ -50,6 +50,23 @@ test "wraps are counted without being stepped through" {
     == 3_652_425 * i128(43_200_000_000_000) - 1
 }
 
+test "a wrap's correction can be a nanosecond out at a later tick, whose own is exact" {
+  tick = TickLength { seconds: 1, divided_by: 60 }
+  counter = Model { ..unix_model(32), tick }.counters()[0]
+  [event] = Events(counter, span("1972-01-01", "1973-12-31")).list() else panic("one wrap")
+  wrap = event.reading
+  expect event.wrap is not none and "{wrap.true_time}" == "1972-04-08 12:06:28.266666666"
+  expect "{wrap.correction}" == "+828d 12:06:28.266666666"
+
+  later = counter.reading(5_681_664_000)
+  expect "{later.true_time}" == "1973-01-01 00:00:00"
+  expect "{later.shown_time}" == "1970-09-25 11:53:31.733333333"
+  expect counter.correct(later.shown_time, wrap.correction)?.text()
+    == "1972-12-31 23:59:59.999999999"
+  expect "{later.correction}" == "+828d 12:06:28.266666667"
+  expect counter.correct(later.shown_time, later.correction) == later.true_time
+}
+
 type SmallWidth = Int where 1 <= it <= 7
 type Hours = Int where 1 <= it <= 60
 type Days = Int where -20 <= it <= 60

@@ -62,6 +62,13 @@ test "a chip that leaps every fourth year has to start while the calendars agree
   expect Model { ..chip, epoch, calendar: :gregorian }.counters() succeeds
 }
 
+test "of several flaws, the epoch's is named first, and then the tick's" {
+  model = Model { ..unix_model(65, :every_fourth_year), tick: TickLength { seconds: 0 } }
+  early = Model { ..model, epoch: day("1899-01-01") }
+  expect early.counters() fails InvalidModel { flaw: :epoch_out_of_range, .. }
+  expect model.counters() fails InvalidModel { flaw: :tick_out_of_range, .. }
+}
+
 test "a refusal names the model and says what's allowed" {
   expect "{unix_model(65).invalid(:width_out_of_range(65))}"
     == `can't rehearse the model "unix": a counter's width has to be 1 to 64 bits, not 65`

@@ -61,6 +61,12 @@ test "of two counters that change together, the model's first is named" {
   ]
 }
 
+test "a counter that's given by its width alone comes first in a tie" {
+  model = Model { ..signed_model(32), name: "B", counter_widths: [31] }
+  expect rows([model], "2027-01-01", "2060-12-31")
+    == ["B | 2038-01-19 03:14:08 | 31-bit | wrap | no | B.txt"]
+}
+
 fn day_counter(epoch: Str) -> Model {
   tick = TickLength { seconds: 86_400 }
   Model { ..signed_model(8, :every_fourth_year), name: "S", epoch: day(epoch), tick }
@@ -93,6 +99,12 @@ test "a model is wrong at the start for its calendar alone, or for a wrap as the
     == ["unix | none | yes | unix.txt"]
   expect rows([gps_model()], "1999-08-22", "1999-08-22")
     == ["unix | 1999-08-22 00:00:00 | 10-bit | wrap | yes | unix.txt"]
+}
+
+test "a chip that's days behind already has its next leap day as its first change" {
+  chip = Model { ..unix_model(64, :every_fourth_year), name: "C" }
+  expect rows([chip], "2299-12-31", "2500-03-01")
+    == ["C | 2300-03-01 00:00:00 | 64-bit | leap day | yes | C.txt"]
 }
 
 test "first changes are compared to the nanosecond, and not by their ticks" {

@@ -222,6 +222,20 @@ test "the calendar's correction is listed up to the span's last day" {
     .contains("Correction\n2100-03-01  +1d\n2200-03-01  +2d\n{extra_day_note}\n\n")
 }
 
+test "the correction grows in 2300 and 2500, but not in 2400" {
+  chip = unix_model(64, :every_fourth_year)
+  expect report(chip, span("2299-12-31", "2500-03-01"))
+    .contains("Correction\n2299-12-31  +2d\n2300-03-01  +3d\n2500-03-01  +4d\n{extra_day_note}\n\n")
+  expect last_table(chip, "2299-12-31", "2500-03-01") == """
+    64-bit counter: 0 wraps
+    Event            Tick  True time            Shown before  Shown                Jump  Correction
+    start     10413705600  2299-12-31 00:00:00                2299-12-29 00:00:00        +2d
+    leap day  10418889600  2300-03-01 00:00:00                2300-02-27 00:00:00        +3d
+    leap day  16730323200  2500-03-01 00:00:00                2500-02-26 00:00:00        +4d
+
+    """
+}
+
 test "a wrap on the leap day is one row" {
   tick = TickLength { seconds: 86_400 }
   chip = Model { ..unix_model(2, :every_fourth_year), epoch: day("2100-02-25"), tick }
@@ -269,6 +283,13 @@ test "a signed 32-bit counter overflows in 2038, and the model's other counters 
     start  1798761600  2027-01-01 00:00:00                2027-01-01 00:00:00        0
 
     """
+}
+
+test "a counter that's given by its width alone has its table first" {
+  model = Model { ..signed_model(32), counter_widths: [31] }
+  lines = report(model, span("2027-01-01", "2060-12-31")).lines()
+  expect lines.filter(line => line.contains("-bit counter"))
+    == ["31-bit counter: 1 wrap", "signed 32-bit counter: 1 overflow, 0 wraps"]
 }
 
 test "a signed counter's leap day, wrap and overflow are listed in order" {
@@ -334,6 +355,25 @@ test "a signed bit overflows and wraps by turns" {
     overflow     1  2027-01-02 00:00:00  2027-01-01 00:00:00  2026-12-31 00:00:00  -1d   +2d
     wrap         2  2027-01-03 00:00:00  2026-12-31 00:00:00  2027-01-01 00:00:00  +1d   +2d
     overflow     3  2027-01-04 00:00:00  2027-01-01 00:00:00  2026-12-31 00:00:00  -1d   +4d
+
+    """
+}
+
+test "a counter that starts in the span's last second overflows before the day ends" {
+  model = Model {
+    ..signed_model(2),
+    epoch: day("2027-01-01"),
+    epoch_time: time.TimeOfDay { hour: 23, minute: 59, second: 59, ms: 250 },
+    tick: TickLength { seconds: 1, divided_by: 4 },
+  }
+
+  expect report(model, span("2027-01-01", "2027-01-01"))
+    .contains("\nEpoch     2027-01-01 23:59:59.250\n")
+  expect last_table(model, "2027-01-01", "2027-01-01") == """
+    signed 2-bit counter: 1 overflow, 0 wraps
+    Event     Tick  True time               Shown before           Shown                   Jump          Correction
+    start        0  2027-01-01 23:59:59.25                         2027-01-01 23:59:59.25                0
+    overflow     2  2027-01-01 23:59:59.75  2027-01-01 23:59:59.5  2027-01-01 23:59:58.75  -00:00:00.75  +00:00:01
 
     """
 }

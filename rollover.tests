@@ -149,6 +149,27 @@ test "if that line can't be saved, no report is" {
   expect Fs.files.is_empty()
 }
 
+test "the size limit applies to the line, to the byte" {
+  _ = rehearse([named("A", 32)])
+  (before, report) = (copy Fs.files, saved("A.txt"))
+  expect rehearse([signed("A")], 85) fails io.Error { path: "overview.txt", reason: :too_large, .. }
+  expect Fs.files == before
+
+  expect rehearse([signed("A")], 86) fails io.Error { path: "A.txt", reason: :too_large, .. }
+  expect saved("A.txt") == report and saved("overview.txt") == no_overview
+}
+
+test "a folder that doesn't exist isn't made" {
+  folder = grants.writable("reports")
+  expect write_reports(folder, [named("A", 32)], span("2027-01-01", "2060-12-31")) fails io.Error {
+    path: "overview.txt",
+    reason: :missing,
+    ..,
+  }
+
+  expect not io.exists("reports") and Fs.files.is_empty()
+}
+
 test "a model that's called overview keeps a report of its own" {
   Fs.ignores_case = each(false, true)
   name = each("overview", "Overview")
@@ -208,6 +229,12 @@ test "nothing is written if any model is invalid" {
     [named("good"), named("bad", 65)],
     century(),
   ) fails InvalidModel { name: "bad", .. }
+  expect Fs.files.is_empty()
+}
+
+test "the first invalid model is named, even if a clash comes before it" {
+  fleet = [named("EM/B", 32), named("EM_B", 32), named("X", 65), named("Y", 0)]
+  expect rehearse(fleet) fails InvalidModel { name: "X", flaw: :width_out_of_range(65) }
   expect Fs.files.is_empty()
 }
 
