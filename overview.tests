@@ -1,20 +1,15 @@
 import time
 import ./models { TickLength }
-import ./samples { day, gps_model, mixed_fleet, signed_model, span, unix_model }
-
-fn overview(fleet: [Model], first_day: Str, last_day: Str) -> Text {
-  render(fleet, fleet.map(model => model.counters()), span(first_day, last_day))
+import ./samples {
+  day, gps_model, mixed_fleet, overview_of, overview_rows, signed_model, span, unix_model,
 }
 
-// Each row's cells that aren't empty.
 fn rows(fleet: [Model], first_day: Str, last_day: Str) -> List<Text> {
-  overview(fleet, first_day, last_day).lines()[3..].map(line => {
-    line.split_text("  ").filter(cell => not cell.is_blank()).map(cell => cell.trim()).join(" | ")
-  })
+  overview_rows(overview_of(fleet, span(first_day, last_day)))
 }
 
 test "models go by their first changes" {
-  expect overview(mixed_fleet(), "2027-01-01", "2210-12-31") == """
+  expect overview_of(mixed_fleet(), span("2027-01-01", "2210-12-31")) == """
     Fleet overview, 2027-01-01 to 2210-12-31
 
     Model            First change         Counter        Event     Wrong at start  Report
@@ -33,7 +28,7 @@ test "in a reversed fleet, only the models that tie change places" {
 }
 
 test "models with no change come last, in the fleet's order" {
-  expect overview(mixed_fleet(), "2039-01-01", "2060-12-31") == """
+  expect overview_of(mixed_fleet(), span("2039-01-01", "2060-12-31")) == """
     Fleet overview, 2039-01-01 to 2060-12-31
 
     Model            First change         Counter  Event  Wrong at start  Report
@@ -86,7 +81,7 @@ test "a signed counter's wrap on a leap day is a change" {
 }
 
 test "an empty fleet has only the headings" {
-  expect overview([], "2027-01-01", "2060-12-31") == """
+  expect overview_of([], span("2027-01-01", "2060-12-31")) == """
     Fleet overview, 2027-01-01 to 2060-12-31
 
     Model  First change  Counter  Event  Wrong at start  Report

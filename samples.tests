@@ -1,10 +1,11 @@
-// Models and dates that several modules' tests use.
+// Models, dates and helpers that several modules' tests use.
 
 import time
 import ./calendar { Calendar, Date }
 import ./counters { Counter }
 import ./instants { DateTime }
 import ./models { Model, TickLength }
+import ./overview
 import ./spans { Span }
 
 pub fn day(text: Str) -> time.Date { time.Date.parse(text) else panic("that isn't a date") }
@@ -56,4 +57,15 @@ pub fn unix_counter(width: Int, calendar: Calendar = :gregorian) -> Counter {
 
 pub fn signed_counter(width: Int, calendar: Calendar = :gregorian) -> Counter {
   signed_model(width, calendar).counters()[0]
+}
+
+pub fn overview_of(fleet: [Model], days: Span) -> Text {
+  overview.render(fleet, fleet.map(model => model.counters()), days)
+}
+
+// Returns each row of an overview, as its cells that aren't empty with " | " between them.
+pub fn overview_rows(text: Str) -> List<Text> {
+  text.lines()[3..].map(line => {
+    line.split_text("  ").filter(cell => not cell.is_blank()).map(cell => cell.trim()).join(" | ")
+  })
 }
