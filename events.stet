@@ -1,9 +1,10 @@
-// Steps a counter through the ticks in a span at which it wraps, overflows or slips.
+// Finds what a counter holds as a span opens, and steps it through the ticks in the span at which
+// it wraps, overflows or slips.
 
 must only panic explicitly
 
 import ./calendar { Date, numbers_follow_dates }
-import ./counters { Counter, Reading }
+import ./counters { Counter, Reading, is_latest_tick }
 import ./instants { DateTime, Offset, instant_of }
 import ./spans { Span }
 import ./ticks { Tick, later_ticks_come_later, max_tick }
@@ -18,6 +19,25 @@ pub data Wrap { shown_before: DateTime, jump: Offset }
 
 // The same facts about a signed counter's step from its highest number to its lowest.
 pub type Overflow = Wrap
+
+// Returns the reading that the device holds as the span opens, whose tick may be from before the
+// span. If the span opens before the epoch it's tick 0's, and if it ends before then there's none.
+pub fn start_reading(counter: Counter, span: Span) -> Reading? {
+  claim (result is none) == (span.end() <= counter.timebase.epoch)
+  claim if result is some(start) {
+    start == counter.reading(start.tick)
+      and if span.start() < counter.timebase.epoch {
+        start.tick == 0
+      } else {
+        is_latest_tick(counter.timebase, start.tick, span.start())
+      }
+  }
+
+  if span.end() <= counter.timebase.epoch { return none }
+  opening = max(span.start(), counter.timebase.epoch)
+  next_tick = counter.timebase.first_tick_from(opening + 1)
+  counter.reading(next_tick - 1)
+}
 
 // The events that are still to come. A narrow counter can have billions, so they aren't a list.
 pub type Events { pub readonly counter: Counter, next_tick: Tick, end_tick: Tick }

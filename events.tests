@@ -34,6 +34,21 @@ test "a span with just one tick has a first reading, and one with no tick has no
   expect Events(gps_weeks(), span("2019-04-01", "2019-04-06")).first_reading() is none
 }
 
+// The true time of the tick that's held as a day opens, on a counter that began with the year 0.
+fn start_time(seconds: Int, divided_by: Int, date: Str) -> Text {
+  tick = TickLength { seconds, divided_by }
+  counter = Model { ..unix_model(64), epoch: day("0000-01-01"), tick }.counters()[0]
+  "{start_reading(counter, span(date, date))?.true_time else panic("there's no start")}"
+}
+
+test start_time {
+  1, 1_000_000_000, "0000-01-01" => "0000-01-01 00:00:00"
+  1, 1_000_000_000, "9999-12-31" => "9999-12-31 00:00:00"
+  7, 1_000_000_000, "0000-01-02" => "0000-01-01 23:59:59.999999999"
+  100_000_000, 1, "0003-03-03"   => "0000-01-01 00:00:00"
+  100_000_000, 1, "0003-03-04"   => "0003-03-03 09:46:40"
+}
+
 test "a span can't end before it starts" {
   _ = Span(day("2030-01-02"), day("2030-01-01")) catch e {
     expect "{e}" == "the span ends on 2030-01-01, before it starts on 2030-01-02"

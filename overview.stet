@@ -5,9 +5,10 @@ must only panic explicitly
 import unicode
 import ./changes { Change, first_change, is_first_change, is_sooner }
 import ./counters { Counter }
+import ./events { start_reading }
 import ./file_names { file_name }
+import ./labels { counter_name, event_label }
 import ./models { Model }
-import ./reports { counter_name, label, start_reading }
 import ./spans { Span }
 
 const headings: List<Text> = [
@@ -89,7 +90,7 @@ fn Row.cells(self) -> List<Text> {
     @name,
     @change.map(it => "{it.event.reading.true_time}") else "none",
     @change.map(it => counter_name(it.counter)) else "",
-    @change.map(it => "{label(it.event)}") else "",
+    @change.map(it => "{event_label(it.event)}") else "",
     if @is_wrong_at_start { "yes" } else { "no" },
     file_name(@name),
   ]

@@ -5,8 +5,9 @@ must only panic explicitly
 import unicode
 import ./calendar { Calendar }
 import ./counters { Counter, Reading, is_latest_tick }
-import ./events { Event, Events, Wrap, has_event }
+import ./events { Event, Events, Wrap, has_event, start_reading }
 import ./instants { Instant, Offset, date_from, nanoseconds_per_day }
+import ./labels { counter_name, event_label }
 import ./models { Model, TickLength }
 import ./proved { correction_changes_only_at_events }
 import ./spans { Span }
@@ -111,25 +112,6 @@ fn calendar_section(model: Model, span: Span) -> Text {
 // A counter's table has a row for what the device holds as the span opens, and then one for each
 // event.
 type Row = start(Reading) | event(Event)
-
-// Returns the reading that the device holds as the span opens, whose tick may be from before the
-// span. If the span opens before the epoch it's tick 0's, and if it ends before then there's none.
-pub fn start_reading(counter: Counter, span: Span) -> Reading? {
-  claim (result is none) == (span.end() <= counter.timebase.epoch)
-  claim if result is some(start) {
-    start == counter.reading(start.tick)
-      and if span.start() < counter.timebase.epoch {
-        start.tick == 0
-      } else {
-        is_latest_tick(counter.timebase, start.tick, span.start())
-      }
-  }
-
-  if span.end() <= counter.timebase.epoch { return none }
-  opening = max(span.start(), counter.timebase.epoch)
-  next_tick = counter.timebase.first_tick_from(opening + 1)
-  counter.reading(next_tick - 1)
-}
 
 fn render_counter<E>(counter: Counter, span: Span, add: fn([u8]) fails E) fails E {
   spec all = Events(counter, span)
@@ -238,10 +220,6 @@ fn table_heading(events: Events) -> Text {
   "{name}: {counted(events.overflow_count(), "overflow")}, {wraps}"
 }
 
-pub fn counter_name(counter: Counter) -> Text {
-  "{if counter.is_signed { "signed " } else { "" }}{counter.width}-bit"
-}
-
 fn counted(count: i128, noun: Str) -> Text { "{count} {noun}{if count == 1 { "" } else { "s" }}" }
 
 // The proofs about a table follow its rows as far as this function.
@@ -257,22 +235,15 @@ fn add_page<E>(rows: [Row], ending: Str, add: fn([u8]) fails E) fails E {
 
 fn Row.cells(self) -> List<Text> {
   match self {
-    :start(reading) => cells("start", reading, none)
-    :event(event) => cells(label(event), event.reading, event.wrap else event.overflow)
+    :start(reading) => reading_cells("start", reading, none)
+    :event(event) =>
+      reading_cells(event_label(event), event.reading, event.wrap else event.overflow)
   }
 }
 
-pub fn label(event: Event) -> Str {
-  if event.overflow is not none {
-    return if event.is_slip { "overflow, leap day" } else { "overflow" }
-  }
-
-  if event.wrap is none { "leap day" } else if event.is_slip { "wrap, leap day" } else { "wrap" }
-}
-
-fn cells(event: Str, reading: Reading, step: Wrap?) -> List<Text> {
+fn reading_cells(label: Str, reading: Reading, step: Wrap?) -> List<Text> {
   [
-    event,
+    label,
     "{reading.tick}",
     "{reading.true_time}",
     step.map(it => "{it.shown_before}") else "",

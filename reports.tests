@@ -166,21 +166,6 @@ test "a leap day before the span isn't listed, even on the start's tick" {
     """
 }
 
-// The true time of the start of a table for one day, on a counter that began with the year 0.
-fn start_time(seconds: Int, divided_by: Int, date: Str) -> Text {
-  tick = TickLength { seconds, divided_by }
-  counter = Model { ..unix_model(64), epoch: day("0000-01-01"), tick }.counters()[0]
-  "{start_reading(counter, span(date, date))?.true_time else panic("there's no start")}"
-}
-
-test start_time {
-  1, 1_000_000_000, "0000-01-01" => "0000-01-01 00:00:00"
-  1, 1_000_000_000, "9999-12-31" => "9999-12-31 00:00:00"
-  7, 1_000_000_000, "0000-01-02" => "0000-01-01 23:59:59.999999999"
-  100_000_000, 1, "0003-03-03"   => "0000-01-01 00:00:00"
-  100_000_000, 1, "0003-03-04"   => "0003-03-03 09:46:40"
-}
-
 test "ticks that miss midnight start with the last one of the day before" {
   logger = Model {
     ..unix_model(16),
