@@ -1,17 +1,17 @@
 // Lays out a model's report as plain text.
 
+part table_proof
+
 must only panic explicitly
 
 import unicode
 import ./calendar { Calendar }
-import ./counters { Counter, Reading, is_latest_tick }
-import ./events { Event, Events, Wrap, has_event, start_reading }
-import ./instants { Instant, Offset, date_from, nanoseconds_per_day }
+import ./counters { Counter, Reading }
+import ./events { Event, Events, Wrap, start_reading }
+import ./instants { Offset, date_from, nanoseconds_per_day }
 import ./labels { counter_name, event_label }
 import ./models { Model, TickLength }
-import ./proved { correction_changes_only_at_events }
 import ./spans { Span }
-import ./ticks { Tick }
 
 // A long table is written a page at a time, each with its own headings, so that a report of any
 // length needs little memory.
@@ -113,51 +113,19 @@ fn calendar_section(model: Model, span: Span) -> Text {
 // event.
 type Row = start(Reading) | event(Event)
 
+// table_proof.stet defines the terms that these claims use.
 fn render_counter<E>(counter: Counter, span: Span, add: fn([u8]) fails E) fails E {
-  spec all = Events(counter, span)
-
   // Every row that's written is true, and comes after all the others, so none is repeated.
-  claim before add_page(rows, _, _) {
-    every row in rows { row.is_true_of(counter, span) }
-  }
+  claim before add_page(rows, _, _) { are_true_of(rows, counter, span) }
+  claim before add_page(rows, _, _) { come_next(rows) }
 
-  claim before add_page(rows, _, _) {
-    (every i in 1..rows.size { rows[i - 1].place() < rows[i].place() })
-      and every row in rows { is_written_before(row.place()) }
-  }
-
-  // No wrap, overflow or leap day is left out, and nor is the start.
-  claim if succeeds {
-    every tick: Tick {
-      if all.covers(tick) and has_event(counter, tick) { is_written(tick) }
-    }
-  }
-
+  // No event is left out, and nor is the start.
+  claim if succeeds { every_event_is_written(counter, span) }
   claim if succeeds and counter.timebase.epoch < span.end() { is_written(start_place) }
 
-  // Whenever an engineer reads the device during the span, a row is in force.
-  claim if succeeds {
-    every held: Tick {
-      if is_held_during(counter, span, held) {
-        any add_page(rows, _, _) returned _ {
-          any row in rows { row.reading().tick <= held }
-        }
-      }
-    }
-  }
-
-  // That row has the correction that the device needs then.
-  claim if succeeds {
-    every add_page(rows, _, _) returned _ {
-      every row in rows {
-        every held: Tick {
-          if is_held_during(counter, span, held) and row.is_in_force_at(held) {
-            row.corrects(counter, held)
-          }
-        }
-      }
-    }
-  }
+  // Whenever an engineer reads the device during the span, a row gives the right correction.
+  claim if succeeds { a_row_is_always_in_force(counter, span) }
+  claim if succeeds { rows_in_force_correct(counter, span) }
 
   events = Events(counter, span)
   add("\n{table_heading(events)}\n")
@@ -165,30 +133,7 @@ fn render_counter<E>(counter: Counter, span: Span, add: fn([u8]) fails E) fails 
 
   var page: List<Row> = [:start(start)]
   for event in events {
-    invariant every tick: Tick {
-      if _rest.covers(tick) { all.covers(tick) }
-    }
-
-    invariant every row in page { row.is_true_of(counter, span) }
-    invariant every add_page(rows, _, _) returned _ {
-      every row in rows { row.is_true_of(counter, span) }
-    }
-
-    // The page stands between the rows that are written and the events that are still to come.
-    invariant every row in page { is_written_before(row.place()) }
-    invariant every row in page {
-      every tick: Tick {
-        if _rest.covers(tick) { row.place() < tick }
-      }
-    }
-
-    // Each row is in one of those three places.
-    invariant is_written(start_place) or has_row(page, start_place)
-    invariant every tick: Tick {
-      if all.covers(tick) and has_event(counter, tick) {
-        is_written(tick) or has_row(page, tick) or _rest.covers(tick)
-      }
-    }
+    invariant is_under_way(counter, span, page, _rest)
 
     prove is_written_before(event.reading.tick) by { prove is_written_before(page[0].place()) }
     if page.size >= rows_per_page {
@@ -202,14 +147,7 @@ fn render_counter<E>(counter: Counter, span: Span, add: fn([u8]) fails E) fails 
 
   add_page(page, "", add)
 
-  prove every add_page(rows, _, _) returned _ {
-    every row in rows { row.is_true_of(counter, span) }
-  }
-
-  prove any add_page(rows, _, _) returned _ {
-    any row in rows { row.reading().tick == start.tick }
-  }
-
+  prove written_rows_are_true_of(counter, span) and has_written_row_by(start.tick)
   proof rows_cover_span(counter, span)
 }
 
@@ -251,94 +189,4 @@ fn reading_cells(label: Str, reading: Reading, step: Wrap?) -> List<Text> {
     step.map(it => "{it.jump}") else "",
     "{reading.correction}",
   ]
-}
-
-// Where a row stands in its table. The start comes before any event, even one on the same tick.
-spec fn Row.place(self) -> Int {
-  match self {
-    :start(_) => start_place
-    :event(event) => event.reading.tick
-  }
-}
-
-const start_place = -1
-
-spec fn Row.is_true_of(self, counter: Counter, span: Span) -> Bool {
-  match self {
-    :start(reading) => start_reading(counter, span) == some(reading)
-    :event(event) => Events(counter, span).covers(event.reading.tick) and event.is_true_of(counter)
-  }
-}
-
-spec fn Row.reading(self) -> Reading {
-  match self {
-    :start(reading) => reading
-    :event(event) => event.reading
-  }
-}
-
-// Whether a row's tick has come, and no later row's has.
-spec fn Row.is_in_force_at(self, tick: Tick) -> Bool {
-  @reading().tick <= tick and every later: Tick {
-    if @place() < later <= tick { not is_written(later) }
-  }
-}
-
-// Whether a row's correction is within a nanosecond of the one that's needed at a tick.
-spec fn Row.corrects(self, counter: Counter, tick: Tick) -> Bool {
-  drift = counter.reading(tick).correction.nanoseconds - @reading().correction.nanoseconds
-  -1 <= drift <= 1
-}
-
-// Whether the device holds a tick at some moment of the span.
-spec fn is_held_during(counter: Counter, span: Span, tick: Tick) -> Bool {
-  any moment: Instant {
-    span.start() <= moment < span.end() and is_latest_tick(counter.timebase, tick, moment)
-  }
-}
-
-spec fn has_row(rows: [Row], place: Int) -> Bool {
-  any row in rows { row.place() == place }
-}
-
-spec fn is_written(place: Int) -> Bool {
-  any add_page(rows, _, _) returned _ { has_row(rows, place) }
-}
-
-// Whether all the rows that have been written stand before a place.
-spec fn is_written_before(place: Int) -> Bool {
-  every add_page(rows, _, _) returned _ {
-    every row in rows { row.place() < place }
-  }
-}
-
-// The start comes no later than any tick that's held during the span, and a row's correction only
-// goes out of date at an event inside the span.
-proof fn rows_cover_span(counter: Counter, span: Span) {
-  claim every held: Tick {
-    if is_held_during(counter, span, held) {
-      start_reading(counter, span) is some(start) and start.tick <= held
-    }
-  }
-
-  claim every row: Row {
-    every held: Tick {
-      if row.is_true_of(counter, span)
-          and is_held_during(counter, span, held)
-          and row.reading().tick <= held
-          and not row.corrects(counter, held) {
-        any tick: Tick {
-          row.place() < tick <= held
-            and Events(counter, span).covers(tick)
-            and has_event(counter, tick)
-        }
-      }
-    }
-  } by {
-    if row.reading().tick <= held and every tick: Tick {
-      if row.reading().tick < tick <= held { not has_event(counter, tick) }
-    } {
-      correction_changes_only_at_events(counter, row.reading().tick, held)
-    }
-  }
 }
