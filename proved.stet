@@ -8,22 +8,24 @@ import ./instants { date_from, instant_of }
 import ./spans { Span }
 import ./ticks { Tick, later_ticks_come_later, ticks_pass_evenly }
 
+pub type RolloverKind = wrap | overflow
+
 // Stepping through a span's events finds each wrap on the span's days once, in order, and finds no
-// others.
-pub fn wrap_ticks(counter: Counter, span: Span) -> List<Tick> {
+// others. The same goes for overflows, of which an unsigned counter has none.
+pub fn rollover_ticks(kind: RolloverKind, counter: Counter, span: Span) -> List<Tick> {
   claim terminates
   claim every tick: Tick {
-    result.has(tick) == (is_in_span(counter, span, tick) and returns_to_zero(counter, tick))
+    result.has(tick) == (is_in_span(counter, span, tick) and kind.happens_at(counter, tick))
   }
 
   claim every i in 1..result.size { result[i - 1] < result[i] }
-  claim result.size == Events(counter, span).wrap_count()
+  claim result.size == kind.count_in(Events(counter, span))
 
   var found = List<Tick>(), events = Events(counter, span)
   spec all = events
   loop {
     decreases events.ticks_left()
-    invariant found.size + events.wrap_count() == all.wrap_count()
+    invariant found.size + kind.count_in(events) == kind.count_in(all)
 
     // Stepping never leaves the span.
     invariant every tick: Tick {
@@ -32,7 +34,7 @@ pub fn wrap_ticks(counter: Counter, span: Span) -> List<Tick> {
 
     invariant every tick: Tick {
       found.has(tick)
-        == (all.covers(tick) and not events.covers(tick) and returns_to_zero(counter, tick))
+        == (all.covers(tick) and not events.covers(tick) and kind.happens_at(counter, tick))
     }
 
     // What's found comes before what's left, which keeps the list in order.
@@ -43,7 +45,12 @@ pub fn wrap_ticks(counter: Counter, span: Span) -> List<Tick> {
     }
 
     event = events.next() else break
-    if event.wrap is not none { found.push(event.reading.tick) }
+    rollover = match kind {
+      :wrap => event.wrap
+      :overflow => event.overflow
+    }
+
+    if rollover is not none { found.push(event.reading.tick) }
   }
 
   prove every tick: Tick { all.covers(tick) == is_in_span(counter, span, tick) } by {
@@ -53,47 +60,18 @@ pub fn wrap_ticks(counter: Counter, span: Span) -> List<Tick> {
   found
 }
 
-// The same goes for overflows, of which an unsigned counter has none.
-pub fn overflow_ticks(counter: Counter, span: Span) -> List<Tick> {
-  claim terminates
-  claim every tick: Tick {
-    result.has(tick) == (is_in_span(counter, span, tick) and overflows(counter, tick))
+spec fn RolloverKind.happens_at(self, counter: Counter, tick: Tick) -> Bool {
+  match self {
+    :wrap => returns_to_zero(counter, tick)
+    :overflow => overflows(counter, tick)
   }
+}
 
-  claim every i in 1..result.size { result[i - 1] < result[i] }
-  claim result.size == Events(counter, span).overflow_count()
-
-  var found = List<Tick>(), events = Events(counter, span)
-  spec all = events
-  loop {
-    decreases events.ticks_left()
-    invariant found.size + events.overflow_count() == all.overflow_count()
-
-    // Stepping never leaves the span.
-    invariant every tick: Tick {
-      if events.covers(tick) { all.covers(tick) }
-    }
-
-    invariant every tick: Tick {
-      found.has(tick) == (all.covers(tick) and not events.covers(tick) and overflows(counter, tick))
-    }
-
-    // What's found comes before what's left, which keeps the list in order.
-    invariant every i in 0..found.size {
-      every tick: Tick {
-        if events.covers(tick) { found[i] < tick }
-      }
-    }
-
-    event = events.next() else break
-    if event.overflow is not none { found.push(event.reading.tick) }
+spec fn RolloverKind.count_in(self, events: Events) -> Int {
+  match self {
+    :wrap => events.wrap_count()
+    :overflow => events.overflow_count()
   }
-
-  prove every tick: Tick { all.covers(tick) == is_in_span(counter, span, tick) } by {
-    span_is_whole_days(counter, span, tick)
-  }
-
-  found
 }
 
 spec fn is_in_span(counter: Counter, span: Span, tick: Tick) -> Bool {
