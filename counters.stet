@@ -140,12 +140,12 @@ pub data Reading {
   correction: Offset,
   // The part of the correction that's due to the calendar. The rest is due to wraps and overflows.
   calendar_days: i128,
-  // What `number` gives, if that isn't the count. It has a default so that a caller who builds an
-  // unsigned counter's reading can leave it out.
+  // What `number` gives if that's negative, and so isn't the count. Call `number` to read it. It's
+  // stored this way so that a caller who builds an unsigned counter's reading can leave it out.
   negative_number: Int? = none,
 }
 
-// Returns the number that the count stands for.
+// Returns the number that the count stands for, as `Counter.number_of` does.
 pub fn Reading.number(self) -> i128 {
   if @negative_number is some(number) { number } else { @count }
 }
@@ -160,13 +160,13 @@ pub fn Counter.reading(self, tick: Tick) -> Reading {
   true_time = @true_time(tick)
   calendar_days = @calendar.days_behind(true_time.date)
   shown = @timebase.instant_of(number)
-  lost_to_jumps = @timebase.instant_of(tick) - shown
+  lost_to_rollovers = @timebase.instant_of(tick) - shown
   Reading {
     tick,
     count,
     shown_time: time_at(@calendar, shown),
     true_time,
-    correction: Offset { nanoseconds: lost_to_jumps + calendar_days * nanoseconds_per_day },
+    correction: Offset { nanoseconds: lost_to_rollovers + calendar_days * nanoseconds_per_day },
     calendar_days,
     negative_number: if number < 0 { Int(number) } else { none },
   }
@@ -249,7 +249,7 @@ pub proof fn device_starts_out_right(counter: Counter, count: u64) {
 }
 
 // Until its first wrap or overflow, a counter needs no correction but the calendar's.
-pub proof fn only_wraps_add_to_correction(counter: Counter, tick: Tick) {
+pub proof fn only_slips_need_correcting_until_rollover(counter: Counter, tick: Tick) {
   require tick <= counter.highest_number()
 
   spec reading = counter.reading(tick)

@@ -20,6 +20,10 @@ pub data Wrap { shown_before: DateTime, jump: Offset }
 // The same facts about a signed counter's step from its highest number to its lowest.
 pub type Overflow = Wrap
 
+// A wrap or an overflow, for code that handles both alike. The record itself has to be called Wrap,
+// since that's the name that a caller sees when it prints one.
+pub type Rollover = Wrap
+
 // Returns the reading that the device holds as the span opens, whose tick may be from before the
 // span. If the span opens before the epoch it's tick 0's, and if it ends before then there's none.
 pub fn start_reading(counter: Counter, span: Span) -> Reading? {
@@ -100,7 +104,9 @@ pub Events is Iterator {
   }
 }
 
-// Returns the reading at the first tick that's still to come, whether or not it's an event.
+// Returns the reading at the first tick that's still to come, whether or not it's an event. It's
+// here for callers who want the first tick inside a span. Reports don't use it: a `start` row has
+// the tick that's held as the span opens, which may be earlier.
 pub fn Events.first_reading(self) -> Reading? {
   claim if result is some(first) {
     @covers(first.tick) and first == @counter.reading(first.tick)
@@ -193,7 +199,7 @@ fn first_slip_from(counter: Counter, tick: Tick) -> Tick? {
 fn wrap_of(counter: Counter) -> Wrap {
   claim is_wrap_of(counter, result)
 
-  jump_between(counter, u64(counter.limit() - 1), 0)
+  rollover_between(counter, u64(counter.limit() - 1), 0)
 }
 
 fn overflow_of(counter: Counter) -> Overflow {
@@ -201,15 +207,15 @@ fn overflow_of(counter: Counter) -> Overflow {
   claim is_overflow_of(counter, result)
 
   highest = u64(counter.highest_number())
-  jump_between(counter, highest, highest + 1)
+  rollover_between(counter, highest, highest + 1)
 }
 
-fn jump_between(counter: Counter, before: u64, after: u64) -> Wrap {
+fn rollover_between(counter: Counter, before: u64, after: u64) -> Rollover {
   proved require before < counter.limit(), after < counter.limit()
 
   nanoseconds = counter.timebase.instant_of(counter.number_of(after))
     - counter.timebase.instant_of(counter.number_of(before))
-  Wrap { shown_before: counter.shown_time(before), jump: Offset { nanoseconds } }
+  Rollover { shown_before: counter.shown_time(before), jump: Offset { nanoseconds } }
 }
 
 pub spec fn Events.ticks_left(self) -> Int { max(@end_tick - @next_tick, 0) }

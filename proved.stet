@@ -116,12 +116,12 @@ pub proof fn display_goes_back_only_at_events(counter: Counter, tick: Tick) {
 pub proof fn jump_is_what_the_display_does(counter: Counter, event: Event) {
   require event.is_true_of(counter)
   claim event.wrap is none or event.overflow is none
-  claim if (event.wrap else event.overflow) is some(step) {
+  claim if (event.wrap else event.overflow) is some(rollover) {
     event.reading.tick > 0
-      and step.shown_before == counter.reading(event.reading.tick - 1).shown_time
-      and step.jump.nanoseconds
+      and rollover.shown_before == counter.reading(event.reading.tick - 1).shown_time
+      and rollover.jump.nanoseconds
         == instant_of(counter.calendar, event.reading.shown_time)
-          - instant_of(counter.calendar, step.shown_before)
+          - instant_of(counter.calendar, rollover.shown_before)
   }
 }
 
@@ -140,7 +140,7 @@ pub proof fn correction_changes_only_at_events(counter: Counter, from: Tick, to:
     drift == 0
   }
 
-  nothing_changes_between_events(counter, from, to)
+  counter_runs_evenly_between_changes(counter, from, to)
   ticks_pass_evenly(counter.timebase, from, to)
   ticks_pass_evenly(counter.timebase, counter.reading(from).number(), counter.reading(to).number())
 }
@@ -177,13 +177,15 @@ pub proof fn nothing_goes_wrong_before_first_change(
     prove not changes_at(counter, span, tick)
   }
 
-  nothing_changes_between_events(counter, from, to)
+  counter_runs_evenly_between_changes(counter, from, to)
   later_ticks_come_later(counter.timebase, before.number(), after.number())
   ticks_pass_evenly(counter.timebase, from, to)
   ticks_pass_evenly(counter.timebase, before.number(), after.number())
 }
 
-proof fn nothing_changes_between_events(counter: Counter, from: Tick, to: Tick) {
+// Until a change, a counter's number goes up by one on each tick, even through a signed wrap, and
+// its calendar falls no further behind.
+proof fn counter_runs_evenly_between_changes(counter: Counter, from: Tick, to: Tick) {
   require from <= to
   require every tick: Tick {
     if from < tick <= to { not counts_as_change(counter, tick) }
@@ -194,7 +196,7 @@ proof fn nothing_changes_between_events(counter: Counter, from: Tick, to: Tick) 
   decreases to - from
 
   if from < to {
-    nothing_changes_between_events(counter, from, to - 1)
+    counter_runs_evenly_between_changes(counter, from, to - 1)
     number_goes_up_by_one(counter, to)
   }
 }

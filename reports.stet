@@ -7,7 +7,7 @@ must only panic explicitly
 import unicode
 import ./calendar { Calendar }
 import ./counters { Counter, Reading }
-import ./events { Event, Events, Wrap, start_reading }
+import ./events { Event, Events, Rollover, start_reading }
 import ./instants { Offset, date_from, nanoseconds_per_day }
 import ./labels { counter_name, event_label }
 import ./models { Model, TickLength }
@@ -179,14 +179,14 @@ fn Row.cells(self) -> List<Text> {
   }
 }
 
-fn reading_cells(label: Str, reading: Reading, step: Wrap?) -> List<Text> {
+fn reading_cells(label: Str, reading: Reading, rollover: Rollover?) -> List<Text> {
   [
     label,
     "{reading.tick}",
     "{reading.true_time}",
-    step.map(it => "{it.shown_before}") else "",
+    rollover.map(it => "{it.shown_before}") else "",
     "{reading.shown_time}",
-    step.map(it => "{it.jump}") else "",
+    rollover.map(it => "{it.jump}") else "",
     "{reading.correction}",
   ]
 }
