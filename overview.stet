@@ -17,7 +17,7 @@ const headings: List<Text> = [
 
 // What overview.txt holds while reports are being replaced, since the last overview may contradict
 // them.
-pub const placeholder =
+pub const no_overview_line =
   "No overview: the last rehearsal has not finished, and reports here may be old or new.\n"
 
 // `position` is the model's in its fleet.

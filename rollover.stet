@@ -36,82 +36,52 @@ import ./ticks
 pub fn write_reports(folder: grants.Writable, fleet: [Model], span: Span) -> List<Text>
     fails InvalidModel | NameClash | io.Error uses files {
   claim never uses files except [grants.Writable.save_with, grants.Writable.save]
-  claim before grants.Writable.save_with(_, name, _) { file_names.is_plain_name(name) }
-  claim before grants.Writable.save_with(_, name, _) { not file_names.is_reserved_by_windows(name) }
 
-  // The overview can't replace a report.
-  claim before grants.Writable.save_with(_, name, _) { name.lower_ascii() != "overview.txt" }
+  // 1. A fleet is refused just when it's invalid or has a clash, and before anything is written.
+  claim (fails InvalidModel) == not every model in fleet { model.is_within_limits() }
+  claim if succeeds or fails NameClash(_) { succeeds == file_names.has_no_clash(fleet) }
+  claim if fails InvalidModel or fails NameClash(_) { no_save_has_started() }
 
-  // Whenever a report is replaced, overview.txt says that there's no overview. So wherever a
-  // rehearsal stops, an old one can't contradict a new report.
+  // 2. The first save is the "No overview" line, which still stands whenever a report is replaced.
+  claim before grants.Writable.save(_, name, contents) {
+    name == "overview.txt"
+      and if grants.Writable.save never called { is_no_overview_line(contents) }
+  }
+
   claim before grants.Writable.save_with(_, _, _) {
     last grants.Writable.save(_, "overview.txt", contents) returned _
-      and contents
-        == "No overview: the last rehearsal has not finished, and reports here may be old or new.\n".bytes
+      and is_no_overview_line(contents)
   }
 
-  // The models take turns, and each one's save has its own name and its own report.
-  claim before grants.Writable.save_with(_, name, _) {
-    turn = grants.Writable.save_with.calls.size
-    turn < fleet.size and name == file_names.file_name(fleet[turn].name)
-  }
-
+  // 3. The models take turns, and each one's save has a safe name of its own, and its own report.
+  claim before grants.Writable.save_with(_, name, _) { is_safe_for_report(name) }
+  claim before grants.Writable.save_with(_, name, _) { is_next_name(name, fleet) }
   claim before reports.render(model, model_counters, days, _) {
-    turn = grants.Writable.save_with.calls.size
-    turn < fleet.size
-      and reports.render.calls.size == turn
-      and model == fleet[turn]
-      and model_counters == model.counters()
-      and days == span
+    is_next_model(model, fleet) and model_counters == model.counters() and days == span
   }
 
+  // 4. The only other save is this fleet's overview, once every report is saved.
+  claim before grants.Writable.save(_, _, contents) {
+    if grants.Writable.save called {
+      has_made(report_saves: fleet.size, overview_saves: 1)
+        and contents == overview.render(fleet, fleet.map(model => model.counters()), span).bytes
+    }
+  }
+
+  // 5. It succeeds only after all of that.
   claim if succeeds {
-    grants.Writable.save_with.calls.size == fleet.size
-      and reports.render.calls.size == fleet.size
-      and grants.Writable.save_with never failed
-      and reports.render never failed
+    has_made(report_saves: fleet.size, overview_saves: 2)
       and result == fleet.map(model => file_names.file_name(model.name))
   }
 
-  // There are two other saves. The placeholder comes first, and this fleet's overview comes last,
-  // once every report is saved.
-  claim before grants.Writable.save(_, name, contents) {
-    name == "overview.txt"
-      and if grants.Writable.save never called {
-        contents == overview.placeholder.bytes and grants.Writable.save_with never called
-      } else {
-        contents == overview.render(fleet, fleet.map(model => model.counters()), span).bytes
-          and grants.Writable.save_with.calls.size == fleet.size
-          and grants.Writable.save_with never failed
-          and grants.Writable.save.calls.size == 1
-          and grants.Writable.save never failed
-      }
-  }
-
-  claim if succeeds {
-    grants.Writable.save.calls.size == 2 and grants.Writable.save never failed
-  }
-
-  // It blames the disk only for a save that failed, and makes no more after one.
-  claim if fails io.Error(_) {
-    grants.Writable.save_with failed or grants.Writable.save failed
-  }
-
-  claim before grants.Writable.save_with(_, _, _) {
-    grants.Writable.save_with never failed and grants.Writable.save never failed
-  }
-
-  // A fleet is refused before anything is written.
-  claim if fails InvalidModel or fails NameClash(_) {
-    grants.Writable.save_with never called and grants.Writable.save never called
-  }
-
-  claim (fails InvalidModel) == not every model in fleet { model.is_within_limits() }
-  claim if succeeds or fails NameClash(_) { succeeds == file_names.has_no_clash(fleet) }
+  // At any step, a save that fails is the last. It blames the disk then, and only then.
+  claim before grants.Writable.save(_, _, _) { not a_save_has_failed() }
+  claim before grants.Writable.save_with(_, _, _) { not a_save_has_failed() }
+  claim (fails io.Error(_)) == a_save_has_failed()
 
   counters_by_model = fleet.map(model => model.counters())
   names = file_names.for_fleet(fleet)
-  folder.save(file_names.overview_name, overview.placeholder)
+  folder.save(file_names.overview_name, overview.no_overview_line)
   for index, model in fleet {
     invariant grants.Writable.save_with.calls.size == index and reports.render.calls.size == index
 
@@ -125,6 +95,50 @@ pub fn write_reports(folder: grants.Writable, fleet: [Model], span: Span) -> Lis
 
   folder.save(file_names.overview_name, overview.render(fleet, counters_by_model, span))
   names
+}
+
+// The terms of those claims. A report is saved by `save_with`, and overview.txt by `save`.
+
+spec fn no_save_has_started() -> Bool {
+  grants.Writable.save_with never called and grants.Writable.save never called
+}
+
+// The claims spell out this line and the name overview.txt, and don't use the code's constants, so
+// that a mistake in one of those fails the proof.
+spec fn is_no_overview_line(contents: [u8]) -> Bool {
+  contents
+    == "No overview: the last rehearsal has not finished, and reports here may be old or new.\n".bytes
+}
+
+// Whether a name stays in the folder, can be copied to Windows, and isn't the overview's.
+spec fn is_safe_for_report(name: Str) -> Bool {
+  file_names.is_plain_name(name)
+    and not file_names.is_reserved_by_windows(name)
+    and name.lower_ascii() != "overview.txt"
+}
+
+// Whether a name is that of the first model whose save hasn't started.
+spec fn is_next_name(name: Str, fleet: [Model]) -> Bool {
+  turn = grants.Writable.save_with.calls.size
+  turn < fleet.size and name == file_names.file_name(fleet[turn].name)
+}
+
+// Whether a model is the one whose save is under way, and no report has been laid out for it yet.
+spec fn is_next_model(model: Model, fleet: [Model]) -> Bool {
+  turn = grants.Writable.save_with.calls.size
+  turn < fleet.size and reports.render.calls.size == turn and model == fleet[turn]
+}
+
+// Whether there have been just so many saves of each kind, and one whole layout for each report.
+spec fn has_made(report_saves: Int, overview_saves: Int) -> Bool {
+  grants.Writable.save_with.calls.size == report_saves
+    and grants.Writable.save.calls.size == overview_saves
+    and reports.render.calls.size == report_saves
+    and reports.render never failed
+}
+
+spec fn a_save_has_failed() -> Bool {
+  grants.Writable.save_with failed or grants.Writable.save failed
 }
 
 // What a caller describes.
