@@ -4,7 +4,7 @@ must only panic explicitly
 
 import ./counters { Counter }
 import ./events { Event, Events, overflows, returns_to_zero, slips }
-import ./instants { Instant, instant_of }
+import ./instants { Instant, instant_of_time }
 import ./spans { Span }
 import ./ticks { Tick, later_ticks_come_later }
 
@@ -12,7 +12,9 @@ import ./ticks { Tick, later_ticks_come_later }
 // alone, where the display just moves on.
 pub data Change { counter: Counter, event: Event }
 
-fn Change.instant(self) -> Instant { @counter.timebase.instant_of(@event.reading.tick) }
+fn Change.instant_by_tick(self) -> Instant {
+  @counter.timebase.instant_of_tick(@event.reading.tick)
+}
 
 // Returns the earliest change of any of a model's counters. On a tie it's the first counter's.
 pub fn first_change(counters: [Counter], span: Span) -> Change? {
@@ -39,7 +41,8 @@ fn first_change_of(counter: Counter, span: Span) -> Event? {
   claim every tick: Tick {
     if changes_at(counter, span, tick) {
       result is some(event)
-        and counter.timebase.instant_of(event.reading.tick) <= counter.timebase.instant_of(tick)
+        and counter.timebase.instant_of_tick(event.reading.tick)
+          <= counter.timebase.instant_of_tick(tick)
     }
   } by {
     if result is some(event) {
@@ -67,12 +70,14 @@ fn first_change_of(counter: Counter, span: Span) -> Event? {
 pub fn is_sooner(a: Change?, b: Change?) -> Bool {
   first = a else return false
   second = b else return true
-  first.instant() < second.instant()
+  first.instant_by_tick() < second.instant_by_tick()
 }
 
-// The true time that a change's row gives. Claims go by this and not by `Change.instant`, so that
-// they fail if the code compares changes by anything else.
-pub spec fn Change.true_instant(self) -> Int { instant_of(:gregorian, @event.reading.true_time) }
+// The same instant as `instant_by_tick`, but from the true time that the change's row gives. Claims
+// go by this one, so that they fail if the code compares changes by anything else.
+pub spec fn Change.instant_by_true_time(self) -> Int {
+  instant_of_time(:gregorian, @event.reading.true_time)
+}
 
 pub spec fn counts_as_change(counter: Counter, tick: Tick) -> Bool {
   overflows(counter, tick)
@@ -81,14 +86,15 @@ pub spec fn counts_as_change(counter: Counter, tick: Tick) -> Bool {
 }
 
 pub spec fn changes_at(counter: Counter, span: Span, tick: Tick) -> Bool {
-  span.start() <= counter.timebase.instant_of(tick) < span.end() and counts_as_change(counter, tick)
+  span.start() <= counter.timebase.instant_of_tick(tick) < span.end()
+    and counts_as_change(counter, tick)
 }
 
 // Whether none of the counters has a change inside the span before an instant.
 pub spec fn is_quiet_until(counters: [Counter], span: Span, instant: Int) -> Bool {
   every counter in counters {
     every tick: Tick {
-      if changes_at(counter, span, tick) { instant <= counter.timebase.instant_of(tick) }
+      if changes_at(counter, span, tick) { instant <= counter.timebase.instant_of_tick(tick) }
     }
   }
 }
@@ -99,9 +105,9 @@ pub spec fn is_first_change(first: Change?, counters: [Counter], span: Span) -> 
   change = first else return is_quiet_until(counters, span, span.end())
   changes_at(change.counter, span, change.event.reading.tick)
     and change.event.is_true_of(change.counter)
-    and is_quiet_until(counters, span, change.true_instant())
+    and is_quiet_until(counters, span, change.instant_by_true_time())
     and any index, counter in counters {
       counter == change.counter
-        and is_quiet_until(counters[..index], span, change.true_instant() + 1)
+        and is_quiet_until(counters[..index], span, change.instant_by_true_time() + 1)
     }
 }

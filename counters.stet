@@ -3,7 +3,7 @@
 must only panic explicitly
 
 import ./calendar { Calendar, first_of_march, first_slip_is_in_march_2100, numbers_follow_dates }
-import ./instants { DateTime, Instant, Offset, instant_of, nanoseconds_per_day, time_at }
+import ./instants { DateTime, Instant, Offset, instant_of_time, nanoseconds_per_day, time_at }
 import ./ticks { SignedTick, Tick, Timebase, later_ticks_come_later, max_tick, min_signed_tick }
 
 pub const max_width = 64
@@ -76,9 +76,9 @@ pub fn Counter.count_at(self, tick: Tick) -> u64 {
 pub fn Counter.shown_time(self, count: u64) -> DateTime {
   require count < @limit()
   claim @calendar.has(result.date)
-    and instant_of(@calendar, result) == @timebase.instant_of(@number_of(count))
+    and instant_of_time(@calendar, result) == @timebase.instant_of_tick(@number_of(count))
 
-  time_at(@calendar, @timebase.instant_of(@number_of(count)))
+  time_at(@calendar, @timebase.instant_of_tick(@number_of(count)))
 }
 
 // Returns the value to which the device would set the counter for a time, which is rounded down to
@@ -89,18 +89,18 @@ pub fn Counter.count_for(self, shown: DateTime) -> u64? {
   // The counter is never set to a value that it can't hold.
   claim if result is some(count) { count < 2.power(@width) }
 
-  spec wanted = instant_of(@calendar, shown)
+  spec wanted = instant_of_time(@calendar, shown)
   claim (result is not none)
     == (@calendar.has(shown.date)
-      and @timebase.instant_of(@lowest_number())
+      and @timebase.instant_of_tick(@lowest_number())
         <= wanted
-        < @timebase.instant_of(@highest_number() + 1))
+        < @timebase.instant_of_tick(@highest_number() + 1))
   claim if result is some(count) { is_latest_tick(@timebase, @number_of(count), wanted) }
 
   if not @calendar.has(shown.date) { return none }
-  instant = instant_of(@calendar, shown)
-  if instant < @timebase.instant_of(@lowest_number()) { return none }
-  if instant >= @timebase.instant_of(@highest_number() + 1) { return none }
+  instant = instant_of_time(@calendar, shown)
+  if instant < @timebase.instant_of_tick(@lowest_number()) { return none }
+  if instant >= @timebase.instant_of_tick(@highest_number() + 1) { return none }
   proof later_ticks_come_later(@timebase, @lowest_number(), min_signed_tick)
   proof later_ticks_come_later(@timebase, max_tick, @highest_number() + 1)
   number = @timebase.last_tick_by(instant)
@@ -110,23 +110,23 @@ pub fn Counter.count_for(self, shown: DateTime) -> u64? {
 // Returns the true time at which a tick comes.
 pub fn Counter.true_time(self, tick: Tick) -> DateTime {
   claim Calendar.gregorian.has(result.date)
-    and instant_of(:gregorian, result) == @timebase.instant_of(tick)
+    and instant_of_time(:gregorian, result) == @timebase.instant_of_tick(tick)
 
-  time_at(:gregorian, @timebase.instant_of(tick))
+  time_at(:gregorian, @timebase.instant_of_tick(tick))
 }
 
 // Returns the latest tick that has come by a true time. It's none if the time is before the epoch,
 // is after the last Tick, or isn't in the true calendar.
 pub fn Counter.tick_at(self, true_time: DateTime) -> Tick? {
-  spec wanted = instant_of(:gregorian, true_time)
+  spec wanted = instant_of_time(:gregorian, true_time)
   claim (result is not none)
     == (Calendar.gregorian.has(true_time.date)
-      and @timebase.epoch <= wanted <= @timebase.instant_of(max_tick))
+      and @timebase.epoch <= wanted <= @timebase.instant_of_tick(max_tick))
   claim if result is some(tick) { is_latest_tick(@timebase, tick, wanted) }
 
   if not Calendar.gregorian.has(true_time.date) { return none }
-  instant = instant_of(:gregorian, true_time)
-  if instant < @timebase.epoch or instant > @timebase.instant_of(max_tick) { return none }
+  instant = instant_of_time(:gregorian, true_time)
+  if instant < @timebase.epoch or instant > @timebase.instant_of_tick(max_tick) { return none }
   @timebase.last_tick_by(instant)
 }
 
@@ -159,8 +159,8 @@ pub fn Counter.reading(self, tick: Tick) -> Reading {
   number = @number_of(count)
   true_time = @true_time(tick)
   calendar_days = @calendar.days_behind(true_time.date)
-  shown = @timebase.instant_of(number)
-  lost_to_rollovers = @timebase.instant_of(tick) - shown
+  shown = @timebase.instant_of_tick(number)
+  lost_to_rollovers = @timebase.instant_of_tick(tick) - shown
   Reading {
     tick,
     count,
@@ -176,24 +176,26 @@ pub fn Counter.reading(self, tick: Tick) -> Reading {
 // 28 February 2100 may be the 29th. It's none if the shown time isn't in that calendar, or the sum
 // is out of range. Only a signed counter's range goes back before the true year 0.
 pub fn Counter.correct(self, shown: DateTime, correction: Offset) -> DateTime? {
-  spec corrected = instant_of(@calendar, shown) + correction.nanoseconds
+  spec corrected = instant_of_time(@calendar, shown) + correction.nanoseconds
   claim (result is not none)
     == (@calendar.has(shown.date)
       and (@is_signed or corrected >= 0)
       and Instant.of(corrected) is not none)
   claim if result is some(time) {
-    @calendar.has(time.date) and instant_of(@calendar, time) == corrected
+    @calendar.has(time.date) and instant_of_time(@calendar, time) == corrected
   }
 
   if not @calendar.has(shown.date) { return none }
-  sum = try instant_of(@calendar, shown).checked_add(correction.nanoseconds)
+  sum = try instant_of_time(@calendar, shown).checked_add(correction.nanoseconds)
   if sum < 0 and not @is_signed { return none }
   time_at(@calendar, try Instant.of(sum))
 }
 
 // Whether the ticks that have come by an instant are exactly those up to `latest`.
 pub spec fn is_latest_tick(timebase: Timebase, latest: Int, instant: Int) -> Bool {
-  every tick: SignedTick { (tick <= latest) == (timebase.instant_of(tick) <= instant) }
+  every tick: SignedTick {
+    (tick <= latest) == (timebase.instant_of_tick(tick) <= instant)
+  }
 }
 
 pub proof fn shown_time_converts_back(counter: Counter, count: u64) {
@@ -218,8 +220,8 @@ pub proof fn correction_gives_true_time(counter: Counter, tick: Tick) {
   claim counter.correct(reading.shown_time, reading.correction) == some(counter.true_time(tick))
 
   spec true_time = counter.true_time(tick)
-  spec sum = instant_of(counter.calendar, reading.shown_time) + reading.correction.nanoseconds
-  prove sum == instant_of(counter.calendar, true_time)
+  spec sum = instant_of_time(counter.calendar, reading.shown_time) + reading.correction.nanoseconds
+  prove sum == instant_of_time(counter.calendar, true_time)
   numbers_follow_dates(counter.calendar, time_at(counter.calendar, sum).date, true_time.date)
 }
 

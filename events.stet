@@ -5,7 +5,7 @@ must only panic explicitly
 
 import ./calendar { Date, numbers_follow_dates }
 import ./counters { Counter, Reading, is_latest_tick }
-import ./instants { DateTime, Offset, instant_of }
+import ./instants { DateTime, Offset, instant_of_time }
 import ./spans { Span }
 import ./ticks { Tick, later_ticks_come_later, max_tick }
 
@@ -50,7 +50,7 @@ pub type Events { pub readonly counter: Counter, next_tick: Tick, end_tick: Tick
 pub fn Events.new(counter: Counter, span: Span) -> Events {
   claim result.counter == counter
   claim every tick: Tick {
-    result.covers(tick) == (span.start() <= counter.timebase.instant_of(tick) < span.end())
+    result.covers(tick) == (span.start() <= counter.timebase.instant_of_tick(tick) < span.end())
   }
 
   Events {
@@ -176,23 +176,23 @@ fn first_slip_from(counter: Counter, tick: Tick) -> Tick? {
 
   previous = max(tick, 1) - 1
   date = try counter.calendar.next_slip_after(counter.true_time(previous).date)
-  instant = instant_of(:gregorian, DateTime { date })
+  instant = instant_of_time(:gregorian, DateTime { date })
   prove every later: Tick {
     if later >= previous {
       (counter.reading(later).calendar_days == counter.reading(previous).calendar_days)
-        == (counter.timebase.instant_of(later) < instant)
+        == (counter.timebase.instant_of_tick(later) < instant)
     }
   } by {
     correction_holds_until_slip(counter, previous, later, date)
   }
 
   prove every a: Tick {
-    counter.timebase.instant_of(a) <= counter.timebase.instant_of(max_tick)
+    counter.timebase.instant_of_tick(a) <= counter.timebase.instant_of_tick(max_tick)
   } by {
     later_ticks_come_later(counter.timebase, a, max_tick)
   }
 
-  if instant > counter.timebase.instant_of(max_tick) { return none }
+  if instant > counter.timebase.instant_of_tick(max_tick) { return none }
   counter.timebase.first_tick_from(instant)
 }
 
@@ -213,8 +213,8 @@ fn overflow_of(counter: Counter) -> Overflow {
 fn rollover_between(counter: Counter, before: u64, after: u64) -> Rollover {
   proved require before < counter.limit(), after < counter.limit()
 
-  nanoseconds = counter.timebase.instant_of(counter.number_of(after))
-    - counter.timebase.instant_of(counter.number_of(before))
+  nanoseconds = counter.timebase.instant_of_tick(counter.number_of(after))
+    - counter.timebase.instant_of_tick(counter.number_of(before))
   Rollover { shown_before: counter.shown_time(before), jump: Offset { nanoseconds } }
 }
 
@@ -254,7 +254,7 @@ pub spec fn is_wrap_of(counter: Counter, wrap: Wrap) -> Bool {
   highest = counter.limit() - 1
   number = if counter.is_signed { -1 } else { highest }
   wrap.shown_before == counter.shown_time(u64(highest))
-    and wrap.jump.nanoseconds == counter.timebase.epoch - counter.timebase.instant_of(number)
+    and wrap.jump.nanoseconds == counter.timebase.epoch - counter.timebase.instant_of_tick(number)
 }
 
 // Whether the display jumps from the time of a signed counter's highest number to its lowest's.
@@ -262,7 +262,7 @@ pub spec fn is_overflow_of(counter: Counter, overflow: Overflow) -> Bool {
   half = counter.limit() / 2
   overflow.shown_before == counter.shown_time(u64(half - 1))
     and overflow.jump.nanoseconds
-      == counter.timebase.instant_of(-half) - counter.timebase.instant_of(half - 1)
+      == counter.timebase.instant_of_tick(-half) - counter.timebase.instant_of_tick(half - 1)
 }
 
 spec fn wraps_before(counter: Counter, tick: Int) -> Int { (max(tick, 1) - 1) / counter.limit() }
@@ -279,7 +279,8 @@ proof fn correction_holds_until_slip(counter: Counter, tick: Tick, later: Tick, 
   require counter.calendar.next_slip_after(counter.true_time(tick).date) == some(slip)
   claim if later >= tick {
     (counter.reading(later).calendar_days == counter.reading(tick).calendar_days)
-      == (counter.timebase.instant_of(later) < instant_of(:gregorian, DateTime { date: slip }))
+      == (counter.timebase.instant_of_tick(later)
+        < instant_of_time(:gregorian, DateTime { date: slip }))
   }
 
   later_ticks_come_later(counter.timebase, later, tick)

@@ -64,11 +64,11 @@ pub fn file_name(model_name: Str) -> Text {
     invariant is_plain_name(name)
     invariant if name.is_empty() { _rest.size == model_name.size } else { name[0] != '.' }
 
-    is_reserved = c is '/' | '\\' | ':' | '*' | '?' | '"' | '<' | '>' | '|'
+    is_forbidden = c is '/' | '\\' | ':' | '*' | '?' | '"' | '<' | '>' | '|'
 
     // A leading dot would hide the file.
     is_hidden = c == '.' and name.is_empty()
-    name.push_char(if is_reserved or is_hidden or c.is_unsafe_to_print() { '_' } else { c })
+    name.push_char(if is_forbidden or is_hidden or c.is_unsafe_to_print() { '_' } else { c })
   }
 
   // The name is judged once it's cut short, since that can leave only spaces after a device's name.

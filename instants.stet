@@ -42,13 +42,13 @@ pub Offset is Shown {
 }
 
 pub fn time_at(calendar: Calendar, instant: Instant) -> DateTime {
-  claim calendar.has(result.date) and instant_of(calendar, result) == instant
+  claim calendar.has(result.date) and instant_of_time(calendar, result) == instant
 
   day = instant.floor_div(nanoseconds_per_day)
   DateTime { date: calendar.date_of(day), nanosecond: Int(instant - day * nanoseconds_per_day) }
 }
 
-pub fn instant_of(calendar: Calendar, shown: DateTime) -> i128 {
+pub fn instant_of_time(calendar: Calendar, shown: DateTime) -> i128 {
   calendar.day_number(shown.date) * nanoseconds_per_day + shown.nanosecond
 }
 

@@ -114,7 +114,8 @@ spec fn Row.is_true_of(
 // The order that README.md gives.
 spec fn Row.goes_above(self, other: Row) -> Bool {
   match (@change, other.change) {
-    (some(a), some(b)) => (a.true_instant(), @position) < (b.true_instant(), other.position)
+    (some(a), some(b)) =>
+      (a.instant_by_true_time(), @position) < (b.instant_by_true_time(), other.position)
     (some(_), none) => true
     (none, some(_)) => false
     (none, none) => @position < other.position

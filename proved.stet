@@ -4,7 +4,7 @@ import ./calendar { numbers_follow_dates }
 import ./changes { changes_at, counts_as_change, first_change }
 import ./counters { Counter }
 import ./events { Event, Events, has_event, overflows, returns_to_zero }
-import ./instants { date_from, instant_of }
+import ./instants { date_from, instant_of_time }
 import ./spans { Span }
 import ./ticks { Tick, later_ticks_come_later, ticks_pass_evenly }
 
@@ -80,7 +80,7 @@ spec fn is_in_span(counter: Counter, span: Span, tick: Tick) -> Bool {
 
 proof fn span_is_whole_days(counter: Counter, span: Span, tick: Tick) {
   claim is_in_span(counter, span, tick)
-    == (span.start() <= counter.timebase.instant_of(tick) < span.end())
+    == (span.start() <= counter.timebase.instant_of_tick(tick) < span.end())
 
   spec date = counter.true_time(tick).date
   numbers_follow_dates(:gregorian, date, date_from(span.first_day))
@@ -92,8 +92,8 @@ proof fn span_is_whole_days(counter: Counter, span: Span, tick: Tick) {
 pub proof fn display_goes_back_only_at_events(counter: Counter, tick: Tick) {
   require tick > 0
 
-  spec before = instant_of(counter.calendar, counter.reading(tick - 1).shown_time)
-  spec after = instant_of(counter.calendar, counter.reading(tick).shown_time)
+  spec before = instant_of_time(counter.calendar, counter.reading(tick - 1).shown_time)
+  spec after = instant_of_time(counter.calendar, counter.reading(tick).shown_time)
   claim if overflows(counter, tick) or (not counter.is_signed and returns_to_zero(counter, tick)) {
     after < before
   } else {
@@ -120,8 +120,8 @@ pub proof fn jump_is_what_the_display_does(counter: Counter, event: Event) {
     event.reading.tick > 0
       and rollover.shown_before == counter.reading(event.reading.tick - 1).shown_time
       and rollover.jump.nanoseconds
-        == instant_of(counter.calendar, event.reading.shown_time)
-          - instant_of(counter.calendar, rollover.shown_before)
+        == instant_of_time(counter.calendar, event.reading.shown_time)
+          - instant_of_time(counter.calendar, rollover.shown_before)
   }
 }
 
@@ -158,13 +158,13 @@ pub proof fn nothing_goes_wrong_before_first_change(
   require counters.has(counter), from < to
   require is_in_span(counter, span, from + 1), is_in_span(counter, span, to)
   require if first_change(counters, span) is some(first) {
-    counter.timebase.instant_of(to) < first.true_instant()
+    counter.timebase.instant_of_tick(to) < first.instant_by_true_time()
   }
 
   spec before = counter.reading(from)
   spec after = counter.reading(to)
-  claim instant_of(counter.calendar, before.shown_time)
-    < instant_of(counter.calendar, after.shown_time)
+  claim instant_of_time(counter.calendar, before.shown_time)
+    < instant_of_time(counter.calendar, after.shown_time)
   claim -1 <= after.correction.nanoseconds - before.correction.nanoseconds <= 1
 
   span_is_whole_days(counter, span, from + 1)

@@ -28,7 +28,7 @@ pub type SignedTick = i128 where min_signed_tick <= it <= max_tick
 pub data Timebase { epoch: NearInstant, seconds: TickSeconds, divided_by: TickDivisor }
 
 // Each instant is worked out from the epoch and rounded down, so rounding never adds up.
-pub fn Timebase.instant_of(self, tick: SignedTick) -> Instant {
+pub fn Timebase.instant_of_tick(self, tick: SignedTick) -> Instant {
   claim if tick >= 0 { result >= @epoch + tick } else { result <= @epoch + tick }
 
   // It's no later than the exact time, and less than a nanosecond earlier.
@@ -39,8 +39,8 @@ pub fn Timebase.instant_of(self, tick: SignedTick) -> Instant {
 
 // Returns the first tick that comes at or after an instant.
 pub fn Timebase.first_tick_from(self, instant: Instant) -> Tick {
-  proved require instant <= @instant_of(max_tick)
-  claim every tick: Tick { (tick >= result) == (@instant_of(tick) >= instant) }
+  proved require instant <= @instant_of_tick(max_tick)
+  claim every tick: Tick { (tick >= result) == (@instant_of_tick(tick) >= instant) }
 
   if instant <= @epoch { return 0 }
   ((instant - @epoch) * @divided_by - 1) / @scaled_length() + 1
@@ -48,8 +48,8 @@ pub fn Timebase.first_tick_from(self, instant: Instant) -> Tick {
 
 // Returns the last tick that comes at or before an instant, counting back past the epoch too.
 pub fn Timebase.last_tick_by(self, instant: Instant) -> SignedTick {
-  proved require @instant_of(min_signed_tick) <= instant <= @instant_of(max_tick)
-  claim every tick: SignedTick { (tick <= result) == (@instant_of(tick) <= instant) }
+  proved require @instant_of_tick(min_signed_tick) <= instant <= @instant_of_tick(max_tick)
+  claim every tick: SignedTick { (tick <= result) == (@instant_of_tick(tick) <= instant) }
 
   ((instant + 1 - @epoch) * @divided_by - 1).floor_div(@scaled_length())
 }
@@ -58,7 +58,7 @@ pub fn Timebase.last_tick_by(self, instant: Instant) -> SignedTick {
 fn Timebase.scaled_length(self) -> Int { @seconds * nanoseconds_per_second }
 
 pub proof fn later_ticks_come_later(timebase: Timebase, a: SignedTick, b: SignedTick) {
-  claim (a < b) == (timebase.instant_of(a) < timebase.instant_of(b))
+  claim (a < b) == (timebase.instant_of_tick(a) < timebase.instant_of_tick(b))
 }
 
 // A number of ticks lasts as long wherever it starts, apart from rounding.
@@ -66,7 +66,8 @@ pub proof fn ticks_pass_evenly(timebase: Timebase, from: SignedTick, to: SignedT
   require from <= to
 
   spec exact = (to - from) * timebase.seconds * 1_000_000_000
-  spec rounding = timebase.instant_of(to) - timebase.instant_of(from) - exact / timebase.divided_by
+  spec rounding =
+    timebase.instant_of_tick(to) - timebase.instant_of_tick(from) - exact / timebase.divided_by
   claim 0 <= rounding <= 1
   claim if timebase.seconds * 1_000_000_000 % timebase.divided_by == 0 { rounding == 0 }
 }
