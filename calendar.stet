@@ -226,7 +226,7 @@ pub proof fn numbers_follow_dates(calendar: Calendar, a: Date, b: Date) {
 pub proof fn first_slip_is_in_march_2100(true_date: Date) {
   require first_of_march(1900) <= true_date
 
-  spec days = Calendar.every_fourth_year.days_behind(true_date)
-  claim (days == 0) == (true_date < first_of_march(2100))
-  claim (days == 1) == (first_of_march(2100) <= true_date < first_of_march(2200))
+  spec days_behind = Calendar.every_fourth_year.days_behind(true_date)
+  claim (days_behind == 0) == (true_date < first_of_march(2100))
+  claim (days_behind == 1) == (first_of_march(2100) <= true_date < first_of_march(2200))
 }

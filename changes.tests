@@ -30,7 +30,7 @@ test "a signed counter's wrap is passed over, and an unsigned one's isn't" {
     == "2106-02-07 06:28:16 unsigned 32"
 }
 
-test "a leap day is a change for either kind of counter" {
+test "a slip is a change for either kind of counter" {
   expect first(unix_model(64, :every_fourth_year), "2027-01-01", "2210-12-31")
     == "2100-03-01 00:00:00 unsigned 64"
   expect first(signed_model(64, :every_fourth_year), "2027-01-01", "2210-12-31")

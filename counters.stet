@@ -158,7 +158,7 @@ pub fn Counter.reading(self, tick: Tick) -> Reading {
   count = @count_at(tick)
   number = @number_of(count)
   true_time = @true_time(tick)
-  calendar_days = @calendar.days_behind(true_time.date)
+  days_behind = @calendar.days_behind(true_time.date)
   shown = @timebase.instant_of_tick(number)
   lost_to_rollovers = @timebase.instant_of_tick(tick) - shown
   Reading {
@@ -166,8 +166,8 @@ pub fn Counter.reading(self, tick: Tick) -> Reading {
     count,
     shown_time: time_at(@calendar, shown),
     true_time,
-    correction: Offset { nanoseconds: lost_to_rollovers + calendar_days * nanoseconds_per_day },
-    calendar_days,
+    correction: Offset { nanoseconds: lost_to_rollovers + days_behind * nanoseconds_per_day },
+    calendar_days: days_behind,
     negative_number: if number < 0 { Int(number) } else { none },
   }
 }
@@ -227,10 +227,10 @@ pub proof fn correction_gives_true_time(counter: Counter, tick: Tick) {
 
 pub proof fn correction_starts_in_march_2100(counter: Counter, tick: Tick) {
   spec date = counter.true_time(tick).date
-  spec days = counter.reading(tick).calendar_days
-  claim if counter.calendar is :gregorian or date < first_of_march(2100) { days == 0 }
+  spec days_behind = counter.reading(tick).calendar_days
+  claim if counter.calendar is :gregorian or date < first_of_march(2100) { days_behind == 0 }
   claim if counter.calendar is :every_fourth_year {
-    (days == 1) == (first_of_march(2100) <= date < first_of_march(2200))
+    (days_behind == 1) == (first_of_march(2100) <= date < first_of_march(2200))
   }
 
   if counter.calendar is :every_fourth_year { first_slip_is_in_march_2100(date) }

@@ -10,7 +10,7 @@ import ./spans { Span }
 import ./ticks { Tick, later_ticks_come_later, max_tick }
 
 // A tick at which the counter wraps or overflows, or its calendar slips, or both. A calendar slips
-// when it falls another day behind, by counting a leap day that the true one doesn't have.
+// when it falls another day behind the true one.
 pub data Event { reading: Reading, wrap: Wrap?, overflow: Overflow? = none, is_slip: Bool }
 
 // What the display does when its counter returns to zero. It jumps from `shown_before`, which is

@@ -21,7 +21,7 @@ const headings: List<Text> = [
   "Event", "Tick", "True time", "Shown before", "Shown", "Jump", "Correction",
 ]
 
-const extra_day_note =
+const slip_note =
   "A counter's own table includes each extra day, from its first tick on or after 1 March."
 
 // Passes the report to `add` in pieces. `counters` are the model's.
@@ -74,7 +74,7 @@ fn tick_text(tick: TickLength) -> Text {
 }
 
 // Lists the calendar's part of the correction by true date. A counter's correction only changes at
-// a tick, so its table may have each extra day later.
+// a tick, so its table may have each slip later.
 fn calendar_section(model: Model, span: Span) -> Text {
   claim terminates
 
@@ -104,7 +104,7 @@ fn calendar_section(model: Model, span: Span) -> Text {
     Count days as the device does, with a 29 February in every fourth year, even 2100.
 
     Calendar correction, by true date
-    {unicode.format_table(rows, [])}{extra_day_note}
+    {unicode.format_table(rows, [])}{slip_note}
 
     """
 }

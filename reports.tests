@@ -119,7 +119,7 @@ test "a week counter starts March 2100 with February's tick, and then has its le
 
     """
   expect report(chip, span("2100-03-01", "2100-03-31"))
-    .contains("From        Correction\n2100-03-01  +1d\n{extra_day_note}\n\n")
+    .contains("From        Correction\n2100-03-01  +1d\n{slip_note}\n\n")
 }
 
 test "the calendar's table doesn't say that a counter has the extra day before its next tick" {
@@ -197,20 +197,20 @@ test "a span that opens before the epoch starts at tick 0, unless it ends before
 test "the calendar's correction is listed only from the epoch on" {
   chip = unix_model(32, :every_fourth_year)
   expect report(chip, span("1800-01-01", "1970-01-01"))
-    .contains("Correction\n1970-01-01  0\n{extra_day_note}\n\n")
+    .contains("Correction\n1970-01-01  0\n{slip_note}\n\n")
   expect report(chip, span("1800-01-01", "1969-12-31"))
     .ends_with("next row's tick.\n\n32-bit counter: 0 wraps\nNo tick falls in the span.\n")
 }
 
 test "the calendar's correction is listed up to the span's last day" {
   expect report(unix_model(64, :every_fourth_year), span("2100-03-01", "2200-03-01"))
-    .contains("Correction\n2100-03-01  +1d\n2200-03-01  +2d\n{extra_day_note}\n\n")
+    .contains("Correction\n2100-03-01  +1d\n2200-03-01  +2d\n{slip_note}\n\n")
 }
 
 test "the correction grows in 2300 and 2500, but not in 2400" {
   chip = unix_model(64, :every_fourth_year)
   expect report(chip, span("2299-12-31", "2500-03-01"))
-    .contains("Correction\n2299-12-31  +2d\n2300-03-01  +3d\n2500-03-01  +4d\n{extra_day_note}\n\n")
+    .contains("Correction\n2299-12-31  +2d\n2300-03-01  +3d\n2500-03-01  +4d\n{slip_note}\n\n")
   expect last_table(chip, "2299-12-31", "2500-03-01") == """
     64-bit counter: 0 wraps
     Event            Tick  True time            Shown before  Shown                Jump  Correction
@@ -289,7 +289,7 @@ test "a signed counter's leap day, wrap and overflow are listed in order" {
 
     """
   expect report(chip, span("2038-01-20", "2180-12-31"))
-    .contains("From        Correction\n2038-01-20  0\n2100-03-01  +1d\n{extra_day_note}\n\n")
+    .contains("From        Correction\n2038-01-20  0\n2100-03-01  +1d\n{slip_note}\n\n")
 }
 
 test "an overflow on the leap day is one row, and isn't listed the day after" {

@@ -1,5 +1,5 @@
 // Rehearses the rollovers of metering devices' counters, and writes a report for each model and an
-// overview of the fleet.
+// overview of the fleet. The words that the code uses are explained below, with the public types.
 
 pub module
 
@@ -140,6 +140,17 @@ spec fn has_made(report_saves: Int, overview_saves: Int) -> Bool {
 spec fn a_save_has_failed() -> Bool {
   grants.Writable.save_with failed or grants.Writable.save failed
 }
+
+// The package's own words, and what a user sees for each:
+// - A *slip* is when a chip's calendar falls another day behind the true one, by counting a
+//   29 February that isn't there. Callers have `is_slip` and `next_slip_after`. Reports, README.md
+//   and NOTES.md call it a "leap day", and call what it adds to a correction an "extra day".
+// - *Days behind* is the running total of slips. Callers have it as `Calendar.days_behind` for a
+//   date, and as `Reading.calendar_days` for a tick. Reports call it the "calendar correction".
+// - A *rollover* is a wrap or an overflow. Callers have `Wrap` and `Overflow`, which are one type.
+// - An *event* is a tick with a rollover, a slip or both. It's an `Event`, and a row of a report.
+// - A *change* is any event but a signed counter's wrap alone. The overview gives a model's first.
+// - An *instant* is a count of nanoseconds, and a *time* is a `DateTime`. Users see only times.
 
 // What a caller describes.
 pub type Model = models.Model
