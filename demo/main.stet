@@ -42,6 +42,9 @@ fn main() {
   last_day = time.Date { year: 2210, month: 12, day: 31 }
 
   io.make_folders("reports")
-  names = rollover.write_reports(grants.writable("reports"), fleet, Span(first_day, last_day))
+
+  // A fast counter could fill the disk. This fleet's reports are a few kilobytes each.
+  folder = grants.writable("reports").with_max_file_size(1_000_000)
+  names = rollover.write_reports(folder, fleet, Span(first_day, last_day))
   for name in names { Console.print("wrote reports/{name}") }
 }
