@@ -16,7 +16,6 @@ test "the demo writes a report for each model and an overview, and nothing else"
   expect stdout.out.utf8_lossy() == paths.map(path => "wrote {path}\n").join("")
   expect Fs.files.keys().sorted() == (paths + ["reports/overview.txt"]).sorted()
 
-  // README.md shows this.
   expect Fs.files["reports/overview.txt"].utf8_lossy() == """
     Fleet overview, 2027-01-01 to 2210-12-31
 
