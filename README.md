@@ -12,7 +12,7 @@ cd my-fleet
 stet add DIR fleet/rollover
 ```
 
-In package.stet, change `may run nothing` to `may edit reports`. Below the last line, which begins `package fleet/rollover`, add `may use files`, indented by two spaces. Then put this in src/main.stet:
+Adding it can take a minute or two. In package.stet, change `may run nothing` to `may edit reports`. Below the last line, which begins `package fleet/rollover`, add `may use files`, indented by two spaces. Then put this in src/main.stet:
 
 ```stet
 import grants
